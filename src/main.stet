@@ -3,7 +3,9 @@ import cli
 import io
 import system
 import ./input { BadInput }
+import ./report
 import ./road { Direction }
+import ./screening
 import ./sensors
 
 // Finds the traffic jams in an expressway's sensor readings.
@@ -53,7 +55,7 @@ fn run(command: Command) {
   match command {
     :report(readings, options) => {
       found = load(readings, options.out, text => sensors.parse(text, options.direction))
-      write(options.out?.path(), "{found.size.with_noun("sensor", "sensors")}\n")
+      write(options.out?.path(), report.text(found.map(screening.screen)))
     }
   }
 }

@@ -38,3 +38,18 @@ test "the output never replaces an input" with scenarios {
       == CommandResult { exit_code: 3, stderr: "jams: --out would overwrite quiet.csv\n" }
   })
 }
+
+test "rejected readings are reported" with scenarios {
+  var readings = quiet_road + "\nD,4,2027-01-08 07:00,255,9"
+  for minute in 10..30 { readings.add("\nC,3,2027-01-08 07:{minute},12,9") }
+  with_tool(() => {
+    write_file("stuck.csv", readings)
+    expect run_command("report stuck.csv").stdout.ends_with("""
+      Rejected readings
+         C at K3+000: frozen 2027-01-08 07:10 to 07:30
+         D at K4+000: too few readings
+         D at K4+000: 1 impossible reading
+
+      """)
+  })
+}
