@@ -28,6 +28,12 @@ pub fn date(at: Int) -> Text { "{time.date(Moment.from_seconds(at))}" }
 
 pub fn date_and_time(at: Int) -> Text { "{date(at)} {hours_and_minutes(at)}" }
 
+// The end has its date only if that's another day.
+pub fn period(start: Int, end: Int) -> Text {
+  until = if date(start) == date(end) { hours_and_minutes(end) } else { date_and_time(end) }
+  "{date_and_time(start)} to {until}"
+}
+
 expect parse("1970-01-02 07:30") == day + 7 * hour + 30 * minute
 expect parse("1970-01-01T00:00:20") == 20
 expect parse("2027-01-07T23:30:00Z") == parse("2027-01-08 07:30")
@@ -35,3 +41,5 @@ expect parse("2027-01-08T07:30:00+08:00") == parse("2027-01-08 07:30")
 expect parse(each("", "07:30", "2027-01-08", "2027-02-30 07:30", "2027-01-08 24:01")) is none
 expect date_and_time(day + 7 * hour + 5 * minute + 59) == "1970-01-02 07:05"
 expect date_and_time(-1) == "1969-12-31 23:59"
+expect period(0, 90 * minute) == "1970-01-01 00:00 to 01:30"
+expect period(23 * hour, 25 * hour) == "1970-01-01 23:00 to 1970-01-02 01:00"

@@ -2,11 +2,12 @@
 import cli
 import io
 import system
+import ./clock { Time }
 import ./input { BadInput }
 import ./report
 import ./road { Direction }
-import ./screening
 import ./sensors
+import ./study { Settings, Study }
 
 // Finds the traffic jams in an expressway's sensor readings.
 type Command =
@@ -15,11 +16,19 @@ type Command =
 Command is cli.Cli
 
 data Options {
-  out: cli.File?,                      // save to this file instead of printing
+  out: cli.File?,  // save to this file instead of printing
   direction: Direction = :increasing,  // how the kilometer posts change as traffic passes them
+  reach: Meters = 1000,  // hatch the road beyond this many meters from a working sensor
+  since: TimeText?,  // start the map at this time
+  until: TimeText?,  // end the map at this time
 }
 
-Options is cli.Cli { out as "-o --out", direction as "--direction" }
+type Meters = Int where it >= 100
+type TimeText = Text where clock.parse(it) is not none, "should look like 2027-01-08T07:30"
+
+Options is cli.Cli {
+  since as "--from TIME", until as "--to TIME", out as "-o --out", direction as "--direction"
+}
 
 data Failure { exit_code: u8, message: Text }
 
@@ -51,12 +60,26 @@ fn write(out: Path?, text: Str) {
   }
 }
 
+fn analyze(readings: cli.File, options: Options) -> Study {
+  settings = Settings {
+    reach: options.reach,
+    since: time_of(options.since),
+    until: time_of(options.until),
+  }
+
+  load(
+    readings,
+    options.out,
+    text => study.analyze(sensors.parse(text, options.direction), settings),
+  )
+}
+
+fn time_of(option: TimeText?) -> Time? { clock.parse(try option) }
+
 fn run(command: Command) {
   match command {
-    :report(readings, options) => {
-      found = load(readings, options.out, text => sensors.parse(text, options.direction))
-      write(options.out?.path(), report.text(found.map(screening.screen)))
-    }
+    :report(readings, options) =>
+      write(options.out?.path(), report.text(analyze(readings, options)))
   }
 }
 

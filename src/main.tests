@@ -15,7 +15,13 @@ fn with_tool(scene: fn()) {
 
 test "a quiet road is reported" with scenarios {
   with_tool(() => {
-    expect run_command("report quiet.csv") == CommandResult { stdout: "2 sensors\n" }
+    expect run_command("report quiet.csv") == CommandResult {
+      stdout: """
+        K1+000 to K2+100, 2027-01-08 07:00 to 07:02
+        2 sensors, with 0% of the map too far from a working one
+
+        """,
+    }
   })
 }
 
@@ -51,5 +57,28 @@ test "rejected readings are reported" with scenarios {
          D at K4+000: 1 impossible reading
 
       """)
+  })
+}
+
+test "a mistyped year is refused, until a period is chosen" with scenarios {
+  with_tool(() => {
+    write_file("typo.csv", quiet_road + "\nB,2,2072-01-08 07:02,80,20")
+    expect run_command("report typo.csv") == CommandResult {
+      exit_code: 1,
+      stderr: "jams: typo.csv: K1+000 to K2+000, 2027-01-08 07:00 to 2072-01-08 07:03, "
+        + "is too much for one map: choose a part with --from and --to\n",
+    }
+
+    expect run_command("report typo.csv --to 2027-01-08T07:02") == run_command("report quiet.csv")
+  })
+}
+
+test "a period has to be well formed, and have readings in it" with scenarios {
+  with_tool(() => {
+    expect run_command("report quiet.csv --from noon").exit_code == 2
+    expect run_command("report quiet.csv --from 2027-01-08T07:02") == CommandResult {
+      exit_code: 1,
+      stderr: "jams: quiet.csv: the readings only cover 2027-01-08 07:00 to 07:02\n",
+    }
   })
 }

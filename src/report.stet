@@ -3,19 +3,36 @@ import printf
 import ./clock
 import ./road
 import ./screening { Screened }
+import ./study { Study }
 
-pub fn text(sensors: [Screened]) -> Text {
-  var lines: List<Text> = [sensors.size.with_noun("sensor", "sensors")]
-  rejected = sensors.flat_map(rejections)
+pub fn text(study: Study) -> Text {
+  var lines: List<Text> = [extent(study), coverage(study)]
+  rejected = study.sensors.flat_map(rejections)
   if not rejected.is_empty() { lines += ["", "Rejected readings"] }
   for line in rejected { lines.push("   {line}") }
   lines.map(line => "{printf.replace_control_chars(line)}\n").join("")
 }
 
+pub fn extent(study: Study) -> Text {
+  grid = study.field.grid
+  period = clock.period(grid.start, grid.time(grid.columns))
+  "{road.post(grid.origin)} to {road.post(grid.position(grid.rows))}, {period}"
+}
+
+pub fn coverage(study: Study) -> Text {
+  grid = study.field.grid
+  hatched = study.field.columns.sum(column => column.rows.count(cell => cell is none))
+
+  // Rounding up keeps 0% for a map with no hatching at all.
+  percent = (100 * hatched).ceil_div(grid.columns * grid.rows)
+  sensors = study.sensors.size.with_noun("sensor", "sensors")
+  "{sensors}, with {percent}% of the map too far from a working one"
+}
+
 // A line for each reason that some of the sensor's readings weren't used.
 pub fn rejections(sensor: Screened) -> List<Text> {
   var reasons =
-    sensor.faults.map(fault => "{fault.symptom.description} {period(fault.start, fault.end)}")
+    sensor.faults.map(fault => "{fault.symptom.description} {clock.period(fault.start, fault.end)}")
   if sensor.interval is none { reasons.push("too few readings") }
   if sensor.impossible_rows > 0 {
     reasons.push(sensor.impossible_rows.with_noun("impossible reading", "impossible readings"))
@@ -23,13 +40,3 @@ pub fn rejections(sensor: Screened) -> List<Text> {
 
   reasons.map(reason => "{sensor.name} at {road.post(sensor.position)}: {reason}")
 }
-
-// The end has its date only if that's another day.
-fn period(start: Int, end: Int) -> Text {
-  is_same_day = clock.date(start) == clock.date(end)
-  until = if is_same_day { clock.hours_and_minutes(end) } else { clock.date_and_time(end) }
-  "{clock.date_and_time(start)} to {until}"
-}
-
-expect period(0, 90 * clock.minute) == "1970-01-01 00:00 to 01:30"
-expect period(23 * clock.hour, 25 * clock.hour) == "1970-01-01 23:00 to 1970-01-02 01:00"

@@ -1,0 +1,153 @@
+// Fills the space between the working sensors, by a form of Treiber and Helbing's adaptive
+// smoothing. Changes in free traffic travel downstream and changes in a jam travel upstream, so
+// each cell is estimated along both directions, and the speeds decide which estimate to believe.
+//
+// A cell only draws on the nearest working sensor on each side. A kernel of one fixed width would
+// blur the places where sensors are close together, and leave steps where they're far apart.
+import parallel
+import ./grid { Cell, Grid }
+import ./road { Position }
+import ./screening { Screened }
+import ./sensors { kmh }
+import ./traffic { Traffic }
+
+const free_wave_kmh = 70
+pub const jam_wave_kmh = -15
+
+// The two estimates count equally at this speed, and one takes over within about this much of it.
+const crossover = 55 * kmh
+const crossover_width = 15 * kmh
+
+// The road during one column of the grid.
+pub data Snapshot {
+  working: List<Position>,  // where the working sensors are, in order
+  rows: List<Traffic?>,     // none where the map is hatched
+}
+
+pub data Field { grid: Grid, columns: List<Snapshot> }
+
+// Returns none for a cell that's hatched or off the map.
+pub fn Field.at(self, cell: Cell) -> Traffic? {
+  try (try @columns.get(cell.column)).rows.get(cell.row)
+}
+
+// A sensor that's working at some time, and what it says then.
+data Anchor { sensor: Size, position: Position, now: Traffic }
+
+spec fn in_order(anchors: [Anchor]) -> Bool {
+  every j in 0..anchors.size {
+    every i in 0..j { anchors[i].position <= anchors[j].position }
+  }
+}
+
+spec fn is_watched(sensors: [Screened], reach: Int, time: Int, position: Int) -> Bool {
+  any sensor in sensors {
+    traffic.measured(sensor, time) is not none and (sensor.position - position).abs() <= reach
+  }
+}
+
+// A cell is hatched if its middle is more than `reach` meters from every working sensor.
+pub fn fill(sensors: [Screened], grid: Grid, reach: Int) -> Field {
+  claim result.grid == grid
+  claim every column in 0..grid.columns {
+    every row in 0..grid.rows {
+      (result.at(Cell { column, row }) is not none)
+        == is_watched(sensors, reach, grid.middle_time(column), grid.middle_position(row))
+    }
+  }
+
+  columns = parallel.filled_by(
+    grid.columns,
+    column => snapshot(sensors, grid, reach, grid.middle_time(column)),
+  )
+  Field { grid, columns }
+}
+
+fn snapshot(sensors: [Screened], grid: Grid, reach: Int, time: Int) -> Snapshot {
+  claim result.rows.size == grid.rows
+  claim every row in 0..grid.rows {
+    (result.rows[row] is not none) == is_watched(sensors, reach, time, grid.middle_position(row))
+  }
+
+  anchors = anchors_at(sensors, time)
+  rows = List.filled_by(
+    grid.rows,
+    row => estimate(sensors, anchors, reach, time, grid.middle_position(row)),
+  )
+  Snapshot { working: anchors.map(anchor => anchor.position), rows }
+}
+
+fn anchors_at(sensors: [Screened], time: Int) -> List<Anchor> {
+  claim in_order(result)
+  claim every anchor in result {
+    anchor.sensor < sensors.size
+      and anchor.position == sensors[anchor.sensor].position
+      and traffic.measured(sensors[anchor.sensor], time) is not none
+  }
+
+  claim every sensor in sensors {
+    if traffic.measured(sensor, time) is not none {
+      any anchor in result { anchor.position == sensor.position }
+    }
+  }
+
+  var anchors = List<Anchor>()
+  for index, sensor in sensors {
+    if traffic.measured(sensor, time) is some(now) {
+      anchors.push(Anchor { sensor: index, position: sensor.position, now })
+    }
+  }
+
+  anchors.sorted_by(anchor => anchor.position)
+}
+
+fn estimate(
+  sensors: [Screened],
+  anchors: [Anchor],
+  reach: Int,
+  time: Int,
+  position: Int,
+) -> Traffic? {
+  proved require in_order(anchors)
+  claim (result is not none)
+    == any anchor in anchors { (anchor.position - position).abs() <= reach }
+
+  next = anchors.partition_point(anchor => anchor.position <= position)
+  neighbors = anchors[max(next - 1, 0)..min(next + 1, anchors.size)]
+  if neighbors.all(anchor => (anchor.position - position).abs() > reach) { return none }
+  smoothed(sensors, neighbors, time, position)
+}
+
+fn smoothed(sensors: [Screened], neighbors: [Anchor], time: Int, position: Int) -> Traffic {
+  free = along_wave(free_wave_kmh, sensors, neighbors, time, position)
+  jammed = along_wave(jam_wave_kmh, sensors, neighbors, time, position)
+  slowness = F64(crossover - min(free.speed, jammed.speed)) / F64(crossover_width)
+  free.toward(jammed, (1.0 + slowness.tanh()) / 2.0)
+}
+
+// Interpolates between what the one or two neighbors saw as a wave through this point passed them.
+fn along_wave(
+  wave_kmh: Int,
+  sensors: [Screened],
+  neighbors: [Anchor],
+  time: Int,
+  position: Int,
+) -> Traffic {
+  first = neighbors[0]
+  at_first = first.as_wave_passed(wave_kmh, sensors, time, position)
+  second = neighbors.get(1) else return at_first
+  share = F64(position - first.position) / F64(second.position - first.position)
+  at_first.toward(second.as_wave_passed(wave_kmh, sensors, time, position), share)
+}
+
+// If the sensor wasn't working as the wave passed, its present reading is the best that there is.
+fn Anchor.as_wave_passed(
+  self,
+  wave_kmh: Int,
+  sensors: [Screened],
+  time: Int,
+  position: Int,
+) -> Traffic {
+  seconds = (@position - position) * 3600 / (wave_kmh * 1000)
+  traffic.measured(sensors[@sensor], time + seconds) else @now
+}

@@ -1,0 +1,55 @@
+// Runs the whole analysis, from readings to findings.
+import ./clock { Time }
+import ./field { Field }
+import ./grid { Grid }
+import ./input { BadInput }
+import ./road
+import ./screening { Screened }
+import ./sensors { Sensor }
+
+pub data Settings {
+  reach: Int,  // meters from a working sensor, beyond which the map is hatched
+  since: Time? = none,
+  until: Time? = none,
+}
+
+pub data Study { settings: Settings, sensors: List<Screened>, field: Field }
+
+pub fn analyze(raw: [Sensor], settings: Settings) -> Study {
+  // All the readings are screened, since a short period may not show that a sensor is stuck.
+  screened = raw.map(screening.screen)
+  speeds = field.fill(screened, grid_for(screened, settings), settings.reach)
+  Study { settings, sensors: screened, field: speeds }
+}
+
+// The map takes in stuck sensors too, so that what's missing shows as hatching.
+fn grid_for(sensors: [Screened], settings: Settings) -> Grid {
+  times = sensors.flat_map(outer_times)
+  (some(earliest), some(latest)) = (times.min(), times.max())
+    else fail BadInput { message: "no sensor has enough readings" }
+
+  start = max(earliest, settings.since else earliest)
+  end = min(latest, settings.until else latest)
+  if start >= end {
+    fail BadInput { message: "the readings only cover {clock.period(earliest, latest)}" }
+  }
+
+  positions = sensors.map(sensor => sensor.position).sorted()
+  (first, last) = (positions[0], positions[positions.size - 1])
+  grid.covering(start, end, first, last) else {
+    extent = "{road.post(first)} to {road.post(last)}, {clock.period(start, end)},"
+    fail BadInput {
+      message: "{extent} is too much for one map: choose a part with --from and --to",
+    }
+  }
+}
+
+// Times that include the first and the last for which the sensor reported.
+fn outer_times(sensor: Screened) -> List<Int> {
+  interval = sensor.interval else return []
+  var times = List<Int>()
+  for fault in sensor.faults { times += [fault.start, fault.end] }
+  if sensor.readings.first() is some(first) { times.push(first.time) }
+  if sensor.readings.last() is some(last) { times.push(last.time + interval) }
+  times
+}

@@ -1,0 +1,24 @@
+import ./helpers
+import ./sensors { Sensor }
+
+test "a sensor works from a minute before a reading until a minute after it" {
+  sensor = helpers.sensor(0, 20, minute => if 5 <= minute < 15 { none } else { 80 })
+  expect measured(sensor, each(-60, 359, 840, 1259)) is not none
+  expect measured(sensor, each(-61, 360, 839, 1260)) is none
+}
+
+test "flow is per hour, whatever the interval" {
+  interval = each(20, 60, 300, 3600)
+  readings = List.filled_by(3, i => Reading { time: i * interval, speed: 800, count: interval })
+  sensor = screening.screen(Sensor { name: "A", position: 0, readings })
+  expect measured(sensor, interval) == Traffic { speed: 800, flow: 3600 }
+}
+
+test "an empty minute lowers the flow, and not the speed" {
+  readings: List<Reading> = [
+    Reading { time: 0, speed: 800, count: 2 },
+    Reading { time: 60, speed: none, count: 0 },
+  ]
+  sensor = screening.screen(Sensor { name: "A", position: 0, readings })
+  expect measured(sensor, 60) == Traffic { speed: 800, flow: 60 }
+}
