@@ -11,6 +11,10 @@ pub type Extent = Int where 1 <= it <= max_cells
 
 pub data Cell { column: Int, row: Int }
 
+pub fn Cell.moved(self, columns: Int, rows: Int) -> Cell {
+  Cell { column: @column + columns, row: @row + rows }
+}
+
 pub data Grid { start: Int, origin: Int, columns: Extent, rows: Extent }
 
 // The smallest grid that holds the times `start..end` and the positions `first..=last`, or none if

@@ -1,5 +1,9 @@
 // Ways for tests to make their inputs.
 import ./clock { minute }
+import ./field { Field, Snapshot }
+import ./grid { Grid }
+import ./regions { Thresholds }
+import ./traffic { Traffic }
 import ./road { Position }
 import ./screening { Screened }
 import ./sensors { Reading, Sensor, kmh }
@@ -16,4 +20,44 @@ pub fn sensor(position: Position, minutes: Size, speed: fn(Int) -> Int?) -> Scre
   }
 
   screening.screen(Sensor { name: "S{position}", position, readings })
+}
+
+pub const usual = Thresholds { slow: 40 * kmh, free: 80 * kmh }
+
+pub table Mark | symbol: u8 | speed_kmh: Int? {
+  jammed       | '#'        | 10
+  heavy        | '~'        | 36
+  free         | '.'        | 80
+  hatched      | '?'        | none
+}
+
+// A small map to generate, by column and then by row.
+pub type Patch = [[Mark; 6]; 6]
+
+pub fn field_of(patch: Patch) -> Field { marked(6, 6, (column, row) => patch[column][row]) }
+
+// Reads a drawing in Mark's symbols. As in the picture, time runs right and traffic drives up.
+pub fn sketch(lines: [Text]) -> Field {
+  marked(lines[0].size, lines.size, (column, row) => {
+    symbol = lines[lines.size - 1 - row][column]
+    Mark.all.first_where(mark => mark.symbol == symbol) else panic("that's not a mark")
+  })
+}
+
+// Each cell that isn't hatched has a working sensor in its middle, and 3,600 vehicles an hour.
+fn marked(columns: Int, rows: Int, mark: fn(Int, Int) -> Mark) -> Field {
+  snapshots = List.filled_by(columns, column => {
+    speeds = List.filled_by(rows, row => mark(column, row).speed_kmh)
+    var working = List<Position>()
+    for row, speed in speeds {
+      if speed is not none { working.push(100 * row + 50) }
+    }
+
+    Snapshot {
+      working,
+      rows: speeds.map(speed => speed.map(given => Traffic { speed: given * kmh, flow: 3600 })),
+    }
+  })
+
+  Field { grid: Grid { start: 0, origin: 0, columns, rows }, columns: snapshots }
 }

@@ -4,9 +4,10 @@ import io
 import system
 import ./clock { Time }
 import ./input { BadInput }
+import ./regions { Thresholds }
 import ./report
 import ./road { Direction }
-import ./sensors
+import ./sensors { kmh }
 import ./study { Settings, Study }
 
 // Finds the traffic jams in an expressway's sensor readings.
@@ -18,11 +19,14 @@ Command is cli.Cli
 data Options {
   out: cli.File?,  // save to this file instead of printing
   direction: Direction = :increasing,  // how the kilometer posts change as traffic passes them
+  slow: Kmh = 40,  // traffic is slow below this many km/h
+  free: Kmh = 80,  // measure delay against this many km/h
   reach: Meters = 1000,  // hatch the road beyond this many meters from a working sensor
   since: TimeText?,  // start the map at this time
   until: TimeText?,  // end the map at this time
-}
+} where slow <= free, "--slow is above --free"
 
+type Kmh = Int where 1 <= it <= 250
 type Meters = Int where it >= 100
 type TimeText = Text where clock.parse(it) is not none, "should look like 2027-01-08T07:30"
 
@@ -62,6 +66,7 @@ fn write(out: Path?, text: Str) {
 
 fn analyze(readings: cli.File, options: Options) -> Study {
   settings = Settings {
+    thresholds: Thresholds { slow: options.slow * kmh, free: options.free * kmh },
     reach: options.reach,
     since: time_of(options.since),
     until: time_of(options.until),

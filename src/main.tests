@@ -19,6 +19,7 @@ test "a quiet road is reported" with scenarios {
       stdout: """
         K1+000 to K2+100, 2027-01-08 07:00 to 07:02
         2 sensors, with 0% of the map too far from a working one
+        No jams were seen
 
         """,
     }
@@ -80,5 +81,23 @@ test "a period has to be well formed, and have readings in it" with scenarios {
       exit_code: 1,
       stderr: "jams: quiet.csv: the readings only cover 2027-01-08 07:00 to 07:02\n",
     }
+  })
+}
+
+test "the thresholds decide what's a jam, and what it costs" with scenarios {
+  // In an hour, 3,600 vehicles cover 1 km at 20 km/h, which takes each of them 3 minutes.
+  var readings = "sensor,km,time,speed,count\n"
+  for minute in 0..60 {
+    rest =
+      "2027-01-08 07:{minute.zero_pad(2)},{if minute % 2 == 0 { "19.9,59" } else { "20.1,61" }}"
+    readings.add("A,1,{rest}\nB,1.95,{rest}\n")
+  }
+
+  with_tool(() => {
+    write_file("slow.csv", readings)
+    expect run_command("report slow.csv").stdout.contains("1 jam cost 135 vehicle-hours")
+    expect run_command("report slow.csv --free 60").stdout.contains("1 jam cost 120 vehicle-hours")
+    expect run_command("report slow.csv --slow 15").stdout.contains("No jams were seen")
+    expect run_command("report slow.csv --slow 90").exit_code == 2
   })
 }

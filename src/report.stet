@@ -1,12 +1,17 @@
 // Puts the findings into words.
 import printf
-import ./clock
+import ./clock { hour }
 import ./road
 import ./screening { Screened }
-import ./study { Study }
+import ./study { Jam, Study }
 
 pub fn text(study: Study) -> Text {
-  var lines: List<Text> = [extent(study), coverage(study)]
+  var lines: List<Text> = [extent(study), coverage(study), total(study)]
+  for index, jam in study.jams {
+    lines += ["", "{index + 1}. {vehicle_hours(jam.region.delay)}"]
+    for line in details(study, jam) { lines.push("   {line}") }
+  }
+
   rejected = study.sensors.flat_map(rejections)
   if not rejected.is_empty() { lines += ["", "Rejected readings"] }
   for line in rejected { lines.push("   {line}") }
@@ -27,6 +32,25 @@ pub fn coverage(study: Study) -> Text {
   percent = (100 * hatched).ceil_div(grid.columns * grid.rows)
   sensors = study.sensors.size.with_noun("sensor", "sensors")
   "{sensors}, with {percent}% of the map too far from a working one"
+}
+
+pub fn total(study: Study) -> Text {
+  if study.jams.is_empty() { return "No jams were seen" }
+  delay = vehicle_hours(study.jams.sum(jam => jam.region.delay))
+  "{study.jams.size.with_noun("jam", "jams")} cost {delay}"
+}
+
+pub fn vehicle_hours(delay: Int) -> Text {
+  if delay < 10 * hour {
+    return "{(F64(delay) / F64(hour)).to_fixed(1)} vehicle-hours"
+  }
+
+  "{((delay + hour / 2) / hour).with_commas()} vehicle-hours"
+}
+
+pub fn details(study: Study, jam: Jam) -> List<Text> {
+  grid = study.field.grid
+  [clock.period(grid.time(jam.region.first_column()), grid.time(jam.region.end_column()))]
 }
 
 // A line for each reason that some of the sensor's readings weren't used.

@@ -3,23 +3,33 @@ import ./clock { Time }
 import ./field { Field }
 import ./grid { Grid }
 import ./input { BadInput }
+import ./regions { Region, Thresholds }
 import ./road
 import ./screening { Screened }
 import ./sensors { Sensor }
 
 pub data Settings {
+  thresholds: Thresholds,
   reach: Int,  // meters from a working sensor, beyond which the map is hatched
   since: Time? = none,
   until: Time? = none,
 }
 
-pub data Study { settings: Settings, sensors: List<Screened>, field: Field }
+pub data Jam { region: Region }
+
+pub data Study {
+  settings: Settings,
+  sensors: List<Screened>,
+  field: Field,
+  jams: List<Jam>,  // with the worst first
+}
 
 pub fn analyze(raw: [Sensor], settings: Settings) -> Study {
   // All the readings are screened, since a short period may not show that a sensor is stuck.
   screened = raw.map(screening.screen)
   speeds = field.fill(screened, grid_for(screened, settings), settings.reach)
-  Study { settings, sensors: screened, field: speeds }
+  jams = regions.ranked_jams(speeds, settings.thresholds).map(region => Jam { region })
+  Study { settings, sensors: screened, field: speeds, jams }
 }
 
 // The map takes in stuck sensors too, so that what's missing shows as hatching.
