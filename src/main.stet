@@ -7,12 +7,14 @@ import ./input { BadInput }
 import ./regions { Thresholds }
 import ./report
 import ./road { Direction }
+import ./sample
 import ./sensors { kmh }
 import ./study { Settings, Study }
 
 // Finds the traffic jams in an expressway's sensor readings.
 type Command =
   | report(readings: cli.File, Options)  // print what was found
+  | sample(folder: cli.File)             // make up a morning's data, to try the other commands on
 
 Command is cli.Cli
 
@@ -81,8 +83,14 @@ fn analyze(readings: cli.File, options: Options) -> Study {
 
 fn time_of(option: TimeText?) -> Time? { clock.parse(try option) }
 
+fn save_sample(folder: Path) {
+  io.make_folders(folder) catch e { fail Failure { exit_code: cannot_write, message: "{e}" } }
+  write("{folder}/readings.csv", sample.readings_csv())
+}
+
 fn run(command: Command) {
   match command {
+    :sample(folder) => save_sample(folder.path())
     :report(readings, options) =>
       write(options.out?.path(), report.text(analyze(readings, options)))
   }

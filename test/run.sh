@@ -27,3 +27,7 @@ expect_text err 'no such file or folder'
 
 expect_exit 0 "$PROGRAM" --help
 expect_text out usage
+
+expect_exit 0 "$PROGRAM" sample demo
+expect_exit 0 "$PROGRAM" report demo/readings.csv
+expect_text out 'S22 at K19+300: frozen 2027-01-08 06:00 to 08:00'
