@@ -5,6 +5,7 @@
 // A cell only draws on the nearest working sensor on each side. A kernel of one fixed width would
 // blur the places where sensors are close together, and leave steps where they're far apart.
 import parallel
+import ./clock
 import ./grid { Cell, Grid }
 import ./road { Position }
 import ./screening { Screened }
@@ -148,6 +149,8 @@ fn Anchor.as_wave_passed(
   time: Int,
   position: Int,
 ) -> Traffic {
-  seconds = (@position - position) * 3600 / (wave_kmh * 1000)
+  seconds = wave_seconds(@position - position, wave_kmh)
   traffic.measured(sensors[@sensor], time + seconds) else @now
 }
+
+pub fn wave_seconds(meters: Int, wave_kmh: Int) -> Int { meters * clock.hour / (wave_kmh * 1000) }

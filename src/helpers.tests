@@ -2,7 +2,7 @@
 import ./clock { minute }
 import ./field { Field, Snapshot }
 import ./grid { Grid }
-import ./regions { Thresholds }
+import ./regions { Region, Thresholds }
 import ./traffic { Traffic }
 import ./road { Position }
 import ./screening { Screened }
@@ -60,4 +60,9 @@ fn marked(columns: Int, rows: Int, mark: fn(Int, Int) -> Mark) -> Field {
   })
 
   Field { grid: Grid { start: 0, origin: 0, columns, rows }, columns: snapshots }
+}
+
+pub fn only_jam(map: Field) -> Region {
+  [jam] = regions.ranked_jams(map, usual) else panic("the map should have one jam")
+  jam
 }

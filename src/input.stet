@@ -1,5 +1,6 @@
 // What the readers of the input files share.
 import csv
+import ./road { Direction, Position }
 
 // A mistake in an input file, in words for the user.
 pub data BadInput { message: Text }
@@ -14,4 +15,9 @@ pub fn each_row<T: csv.Csv + Owned>(text: Str, handle: fn(T) fails BadInput) {
 
     handle(row) catch e { fail BadInput { message: "line {reader.line}: {e.message}" } }
   }
+}
+
+pub fn position(km: Str, direction: Direction) -> Position {
+  road.parse_post(km, direction)
+    else fail BadInput { message: "km should look like 12.35 or K12+350" }
 }

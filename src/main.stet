@@ -4,6 +4,7 @@ import io
 import system
 import ./clock { Time }
 import ./input { BadInput }
+import ./interchanges { Interchange }
 import ./regions { Thresholds }
 import ./report
 import ./road { Direction }
@@ -20,6 +21,7 @@ Command is cli.Cli
 
 data Options {
   out: cli.File?,  // save to this file instead of printing
+  interchanges: cli.File?,  // a CSV file with the columns name and km
   direction: Direction = :increasing,  // how the kilometer posts change as traffic passes them
   slow: Kmh = 40,  // traffic is slow below this many km/h
   free: Kmh = 80,  // measure delay against this many km/h
@@ -74,10 +76,15 @@ fn analyze(readings: cli.File, options: Options) -> Study {
     until: time_of(options.until),
   }
 
+  named: List<Interchange> = match options.interchanges {
+    some(file) => load(file, options.out, text => interchanges.parse(text, options.direction))
+    none => []
+  }
+
   load(
     readings,
     options.out,
-    text => study.analyze(sensors.parse(text, options.direction), settings),
+    text => study.analyze(sensors.parse(text, options.direction), named, settings),
   )
 }
 
@@ -86,6 +93,7 @@ fn time_of(option: TimeText?) -> Time? { clock.parse(try option) }
 fn save_sample(folder: Path) {
   io.make_folders(folder) catch e { fail Failure { exit_code: cannot_write, message: "{e}" } }
   write("{folder}/readings.csv", sample.readings_csv())
+  write("{folder}/interchanges.csv", sample.interchanges_csv())
 }
 
 fn run(command: Command) {

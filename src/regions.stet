@@ -24,6 +24,11 @@ pub fn Region.first_column(self) -> Int { @cells[0].column }
 // The column after its last.
 pub fn Region.end_column(self) -> Int { @cells[@cells.size - 1].column + 1 }
 
+// Its farthest cell downstream in each of its columns.
+pub fn Region.heads(self) -> List<Cell> {
+  @cells.chunks_by(cell => cell.column).map(column => column[column.size - 1])
+}
+
 pub fn Region.has(self, cell: Cell) -> Bool { index_of(@cells, cell) is not none }
 
 pub fn is_slow(field: Field, thresholds: Thresholds, cell: Cell) -> Bool {

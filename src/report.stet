@@ -1,6 +1,8 @@
 // Puts the findings into words.
 import printf
+import ./causes { Site }
 import ./clock { hour }
+import ./grid { Cell }
 import ./road
 import ./screening { Screened }
 import ./study { Jam, Study }
@@ -8,7 +10,7 @@ import ./study { Jam, Study }
 pub fn text(study: Study) -> Text {
   var lines: List<Text> = [extent(study), coverage(study), total(study)]
   for index, jam in study.jams {
-    lines += ["", "{index + 1}. {vehicle_hours(jam.region.delay)}"]
+    lines += ["", "{index + 1}. {headline(study, jam)}: {vehicle_hours(jam.region.delay)}"]
     for line in details(study, jam) { lines.push("   {line}") }
   }
 
@@ -48,9 +50,46 @@ pub fn vehicle_hours(delay: Int) -> Text {
   "{((delay + hour / 2) / hour).with_commas()} vehicle-hours"
 }
 
+pub fn headline(study: Study, jam: Jam) -> Text {
+  match jam.cause {
+    :bottleneck(site) => place(study, site)
+    :passing_wave(site) => "Wave from {place(study, site)}"
+    :hidden(_) | :began_unseen => "Cause not seen"
+  }
+}
+
+fn place(study: Study, site: Site) -> Text {
+  study.interchange_at(site)?.name else post_of(study, site.cell)
+}
+
+fn post_of(study: Study, cell: Cell) -> Text {
+  road.post(study.field.grid.middle_position(cell.row))
+}
+
 pub fn details(study: Study, jam: Jam) -> List<Text> {
   grid = study.field.grid
-  [clock.period(grid.time(jam.region.first_column()), grid.time(jam.region.end_column()))]
+  period = clock.period(grid.time(jam.region.first_column()), grid.time(jam.region.end_column()))
+  [period, cause(study, jam)]
+}
+
+fn cause(study: Study, jam: Jam) -> Text {
+  match jam.cause {
+    :bottleneck(site) => "Bottleneck {whereabouts(study, site)}"
+    :passing_wave(site) => "Began {whereabouts(study, site)}"
+    :hidden(head) => "No working sensor close enough beyond {post_of(study, head)}"
+    :began_unseen => "A moving jam that began out of sight"
+  }
+}
+
+fn whereabouts(study: Study, site: Site) -> Text {
+  sensors = study.sensors.filter_map(
+    sensor => if sensor.position == site.upstream or sensor.position == site.downstream {
+      sensor.name
+    } else {
+      none
+    }
+  )
+  "near {post_of(study, site.cell)}, between {sensors.join(" and ")}"
 }
 
 // A line for each reason that some of the sensor's readings weren't used.

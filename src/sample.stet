@@ -8,6 +8,10 @@ const posts_km = [
   16.2, 17.3, 17.9, 19.3, 21.0, 21.6, 22.5, 23.1, 23.7, 24.6, 25.7,
 ]
 
+pub fn interchanges_csv() -> Text {
+  "name,km\n" + Junction.all.map(junction => "{junction.title},{junction.km}\n").join("")
+}
+
 pub fn readings_csv() -> Text {
   var road = simulation.Road.new(), noise = random.new(1)
   var text = "sensor,km,time,speed,count\n"

@@ -39,8 +39,7 @@ pub fn parse(text: Str, direction: Direction) -> List<Sensor> {
 
 fn add_row(edit by_name: Map<Text, Sensor>, row: Row, direction: Direction) {
   if row.sensor.is_empty() { fail BadInput { message: "the sensor has no name" } }
-  position = road.parse_post(row.km, direction)
-    else fail BadInput { message: "km should look like 12.35 or K12+350" }
+  position = input.position(row.km, direction)
   time = clock.parse(row.time)
     else fail BadInput { message: "time should look like 2027-01-08 07:30" }
 

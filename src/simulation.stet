@@ -31,7 +31,7 @@ pub table Junction | title: Str | km: F64 | exit_share: F64 | ramp_flow: F64 | r
 }
 
 // A crash blocks two lanes for 15 minutes.
-pub const crash_km = 23.4
+const crash_km = 23.4
 const crash_start = 9.5
 const crash_end = 9.75
 const crash_capacity = 1500.0

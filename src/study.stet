@@ -1,4 +1,6 @@
 // Runs the whole analysis, from readings to findings.
+import ./causes { Cause, Site }
+import ./interchanges { Interchange }
 import ./clock { Time }
 import ./field { Field }
 import ./grid { Grid }
@@ -15,21 +17,33 @@ pub data Settings {
   until: Time? = none,
 }
 
-pub data Jam { region: Region }
+pub data Jam { region: Region, cause: Cause }
 
 pub data Study {
   settings: Settings,
   sensors: List<Screened>,
+  interchanges: List<Interchange>,
   field: Field,
   jams: List<Jam>,  // with the worst first
 }
 
-pub fn analyze(raw: [Sensor], settings: Settings) -> Study {
+pub fn analyze(raw: [Sensor], interchanges: [Interchange], settings: Settings) -> Study {
   // All the readings are screened, since a short period may not show that a sensor is stuck.
   screened = raw.map(screening.screen)
   speeds = field.fill(screened, grid_for(screened, settings), settings.reach)
-  jams = regions.ranked_jams(speeds, settings.thresholds).map(region => Jam { region })
-  Study { settings, sensors: screened, field: speeds, jams }
+  jams = regions.ranked_jams(speeds, settings.thresholds)
+    .map(region => Jam { region, cause: causes.find(speeds, region) })
+  Study { settings, sensors: screened, interchanges, field: speeds, jams }
+}
+
+// Only an interchange between the site's two sensors can be what's holding traffic up.
+pub fn Study.interchange_at(self, site: Site) -> Interchange? {
+  claim if result is some(found) { site.upstream <= found.position <= site.downstream }
+
+  estimate = @field.grid.middle_position(site.cell.row)
+  @interchanges
+    .filter(interchange => site.upstream <= interchange.position <= site.downstream)
+    .min_by(interchange => (interchange.position - estimate).abs())
 }
 
 // The map takes in stuck sensors too, so that what's missing shows as hatching.

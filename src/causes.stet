@@ -1,0 +1,99 @@
+// Traces a jam to its cause. A bottleneck holds a jam's head, its downstream end, in one place
+// while the tail grows. So the cause is between the two sensors where the head stood longest.
+import ./clock { minute }
+import ./field { Field, jam_wave_kmh }
+import ./grid { Cell, cell_meters, cell_seconds }
+import ./regions { Region }
+import ./road { Position }
+
+const min_standing_seconds = 5 * minute
+
+// A cell of the jam's head, and the working sensors on each side of it at that time. The sensors
+// are what's known, and the cell is only an estimate between them.
+pub data Site { cell: Cell, upstream: Position, downstream: Position }
+
+pub type Cause =
+  | bottleneck(Site)
+  | passing_wave(Site)  // the head never stood still, and this is where it began
+  | hidden(head: Cell)  // the head stood where the road ahead is hatched or off the map
+  | began_unseen        // the head never stood still, and the jam came from out of sight
+
+// The place that's blamed, if any is.
+pub fn Cause.site(self) -> Site? {
+  match self {
+    :bottleneck(site) | :passing_wave(site) => site
+    :hidden(_) | :began_unseen => none
+  }
+}
+
+// Neither the site's cell nor any of the road between its sensors is hatched at that time.
+pub spec fn is_in_sight(field: Field, site: Site) -> Bool {
+  field.at(site.cell) is not none and every cell: Cell {
+    begins = field.grid.origin + cell.row * cell_meters
+    is_between = site.upstream < begins + cell_meters and begins <= site.downstream
+    if cell.column == site.cell.column and is_between { field.at(cell) is not none }
+  }
+}
+
+pub fn find(field: Field, jam: Region) -> Cause {
+  claim if result.site() is some(site) { is_in_sight(field, site) }
+
+  heads = jam.heads()
+  if standing_head(field, heads) is some(head) {
+    return if site_of(field, head) is some(site) { :bottleneck(site) } else { :hidden(head) }
+  }
+
+  was_in_sight = field.at(heads[0].moved(-1, 0)) is not none
+  if was_in_sight and site_of(field, heads[0]) is some(site) {
+    :passing_wave(site)
+  } else {
+    :began_unseen
+  }
+}
+
+// A typical one of the heads in the gap where they stood longest.
+fn standing_head(field: Field, heads: [Cell]) -> Cell? {
+  by_gap = heads.group_by(head => sensors_around(field, head)).values()
+  longest = try by_gap.max_by(group => standing_seconds(group))
+  if standing_seconds(longest) < min_standing_seconds { return none }
+
+  median_row = longest.map(head => head.row).sorted()[longest.size / 2]
+  typical = longest.filter(head => head.row == median_row)
+  typical[typical.size / 2]
+}
+
+// Even a head that never stops spends a while in a wide gap, so that time doesn't count.
+fn standing_seconds(heads: [Cell]) -> Int {
+  rows = heads.map(head => head.row).sorted()
+  meters = (rows[rows.size - 1] - rows[0]) * cell_meters
+  heads.size * cell_seconds - field.wave_seconds(-meters, jam_wave_kmh)
+}
+
+// The nearest working sensors that enclose both the head and the cell ahead of it.
+fn sensors_around(field: Field, head: Cell) -> (Position?, Position?) {
+  working = field.columns[head.column].working
+  upstream = working.last_where(position => position <= field.grid.middle_position(head.row))
+  downstream = working.first_where(position => position >= field.grid.middle_position(head.row + 1))
+  (upstream, downstream)
+}
+
+// Speeds between two sensors are interpolated, so the real head could be anywhere between them.
+// If any of that road is hatched, nothing is blamed, even though the jam seems to end before it.
+fn site_of(field: Field, head: Cell) -> Site? {
+  claim if result is some(site) { is_in_sight(field, site) }
+
+  (some(upstream), some(downstream)) = sensors_around(field, head) else return none
+  prove upstream <= field.grid.middle_position(head.row) <= downstream
+  prove field.grid.row_at(upstream) <= head.row <= field.grid.row_at(downstream)
+  first_row = field.grid.row_at(upstream)
+  for row in first_row..field.grid.row_at(downstream) + 1 {
+    invariant every cell: Cell {
+      if cell.column == head.column and first_row <= cell.row < row { field.at(cell) is not none }
+    }
+
+    if field.at(Cell { column: head.column, row }) is none { return none }
+  }
+
+  prove field.at(head) is not none
+  Site { cell: head, upstream, downstream }
+}

@@ -1,0 +1,46 @@
+import ./helpers { only_jam, sensor, sketch }
+
+fn cause_in(map: Field) -> Cause { find(map, only_jam(map)) }
+
+test "the bottleneck is where the head stood, and not the farthest that it reached" {
+  map = sketch([
+    "...................",
+    "..#................",
+    ".#############.....",
+    "...#############...",
+    ".....#############.",
+  ])
+  expect cause_in(map)
+    == :bottleneck(Site { cell: Cell { column: 8, row: 2 }, upstream: 250, downstream: 350 })
+}
+
+test "a head that stands against hatching or the map's edge has no bottleneck" {
+  expect cause_in(sketch(["............", "????????????", ".##########."])) is :hidden(_)
+  expect cause_in(sketch([".##########.", "............"])) is :hidden(_)
+}
+
+test "a wave that never stands is traced to where it began, if that was seen" {
+  wave: List<Text> = [".####.......", "....####....", ".......#####"]
+  expect cause_in(sketch(["............"] + wave))
+    == :passing_wave(Site { cell: Cell { column: 1, row: 2 }, upstream: 250, downstream: 350 })
+  expect cause_in(sketch(["????????????"] + wave)) == :began_unseen
+  expect cause_in(sketch(["..........."] + wave.map(line => Text(line[1..])))) == :began_unseen
+}
+
+const area = grid.Grid { start: 0, origin: 0, columns: 120, rows: 41 }
+
+test "a jam that fades out before a hatched stretch may still come from inside it" {
+  sensors = [sensor(0, 60, _ => 35), sensor(4000, 60, _ => 80)]
+  expect cause_in(field.fill(sensors, area, 1000)) is :hidden(Cell { row: 3, .. })
+  expect cause_in(field.fill(sensors, area, 2000))
+    is :bottleneck(Site { upstream: 0, downstream: 4000, .. })
+}
+
+test "a wave that crosses a wide gap isn't standing in it" {
+  sensors = [0, 3500, 4000].map(position => {
+    arrival = 10 + (4000 - position) / 250
+    sensor(position, 60, now => if arrival <= now < arrival + 4 { 5 } else { 80 })
+  })
+
+  expect cause_in(field.fill(sensors, area, 2000)) == :began_unseen
+}

@@ -1,0 +1,44 @@
+import ./sample
+import ./helpers { usual }
+import ./road { Direction }
+
+fn sample_study(readings: Str, names: Str, direction: Direction) -> Study {
+  analyze(sensors.parse(readings, direction), interchanges.parse(names, direction), Settings {
+    thresholds: usual,
+    reach: 1000,
+  })
+}
+
+test "the causes that the simulation planted are found" {
+  study = sample_study(sample.readings_csv(), sample.interchanges_csv(), :increasing)
+  sites = study.jams.filter_map(jam => jam.cause.site())
+  expect study.jams.all(jam => jam.cause is :bottleneck(_))
+
+  // Shimen's queue eases briefly before its last surge, so it has two jams.
+  expect sites.map(site => study.interchange_at(site)?.name else "the crash")
+    == ["望海桥 Wanghai", "the crash", "石门桥 Shimen", "石门桥 Shimen"]
+  for rank, planted in [17_600, 23_400, 6200, 6200] {
+    expect sites[rank].upstream < planted < sites[rank].downstream
+    expect (study.field.grid.middle_position(sites[rank].cell.row) - planted).abs() <= 200
+  }
+}
+
+// Counts the posts in a file's second column from the other end of the road.
+fn mirrored(file: Str) -> Text {
+  file.lines()
+    .map(line => {
+      var cells = line.split(',').map(cell => Text(cell))
+      if cells[1].to_float() is some(km) { cells[1] = (30.0 - km).to_fixed(3) }
+      cells.join(",")
+    })
+    .join("\n")
+}
+
+test "the jams are the same whichever way the posts are numbered" {
+  (readings, names) = (sample.readings_csv(), sample.interchanges_csv())
+  forward = sample_study(readings, names, :increasing)
+  backward = sample_study(mirrored(readings), mirrored(names), :decreasing)
+  expect backward.jams.map(jam => jam.region) == forward.jams.map(jam => jam.region)
+  expect backward.jams.map(jam => jam.cause.site()?.cell)
+    == forward.jams.map(jam => jam.cause.site()?.cell)
+}
