@@ -29,6 +29,11 @@ pub fn Region.heads(self) -> List<Cell> {
   @cells.chunks_by(cell => cell.column).map(column => column[column.size - 1])
 }
 
+// Its farthest cell upstream in each of its columns.
+pub fn Region.tails(self) -> List<Cell> {
+  @cells.chunks_by(cell => cell.column).map(column => column[0])
+}
+
 pub fn Region.has(self, cell: Cell) -> Bool { index_of(@cells, cell) is not none }
 
 pub fn is_slow(field: Field, thresholds: Thresholds, cell: Cell) -> Bool {

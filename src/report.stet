@@ -1,11 +1,12 @@
 // Puts the findings into words.
 import printf
 import ./causes { Site }
-import ./clock { hour }
+import ./clock { hour, minute }
 import ./grid { Cell }
 import ./road
 import ./screening { Screened }
 import ./study { Jam, Study }
+import ./tails { Leg, Tail }
 
 pub fn text(study: Study) -> Text {
   var lines: List<Text> = [extent(study), coverage(study), total(study)]
@@ -69,7 +70,8 @@ fn post_of(study: Study, cell: Cell) -> Text {
 pub fn details(study: Study, jam: Jam) -> List<Text> {
   grid = study.field.grid
   period = clock.period(grid.time(jam.region.first_column()), grid.time(jam.region.end_column()))
-  [period, cause(study, jam)]
+  summary: List<Text> = ["{period}, up to {km(jam.tail.longest_queue)} long", cause(study, jam)]
+  summary + tail_lines(study, jam.tail)
 }
 
 fn cause(study: Study, jam: Jam) -> Text {
@@ -90,6 +92,28 @@ fn whereabouts(study: Study, site: Site) -> Text {
     }
   )
   "near {post_of(study, site.cell)}, between {sensors.join(" and ")}"
+}
+
+fn tail_lines(study: Study, tail: Tail) -> List<Text> {
+  var lines = List<Text>()
+  if tail.growth is some(leg) { lines.push("Tail ran upstream {travel(leg)}") }
+
+  time = clock.hours_and_minutes(study.field.grid.time(tail.farthest.column))
+  caveat = if tail.leaves_sight { ", and may have gone farther" } else { "" }
+  lines.push("Tail reached {post_of(study, tail.farthest)} at {time}{caveat}")
+
+  if tail.retreat is some(leg) { lines.push("Tail drew back {travel(leg)}") }
+  lines
+}
+
+fn travel(leg: Leg) -> Text {
+  "{km(leg.meters)} in {minutes(leg.seconds)}, at {leg.kmh().to_fixed(1)} km/h"
+}
+
+fn km(meters: Int) -> Text { "{(F64(meters) / 1000.0).to_fixed(1)} km" }
+
+pub fn minutes(seconds: Int) -> Text {
+  if seconds < 2 * minute { "{seconds} s" } else { "{(seconds + minute / 2) / minute} min" }
 }
 
 // A line for each reason that some of the sensor's readings weren't used.

@@ -9,6 +9,7 @@ import ./regions { Region, Thresholds }
 import ./road
 import ./screening { Screened }
 import ./sensors { Sensor }
+import ./tails { Tail }
 
 pub data Settings {
   thresholds: Thresholds,
@@ -17,7 +18,7 @@ pub data Settings {
   until: Time? = none,
 }
 
-pub data Jam { region: Region, cause: Cause }
+pub data Jam { region: Region, cause: Cause, tail: Tail }
 
 pub data Study {
   settings: Settings,
@@ -31,9 +32,12 @@ pub fn analyze(raw: [Sensor], interchanges: [Interchange], settings: Settings) -
   // All the readings are screened, since a short period may not show that a sensor is stuck.
   screened = raw.map(screening.screen)
   speeds = field.fill(screened, grid_for(screened, settings), settings.reach)
-  jams = regions.ranked_jams(speeds, settings.thresholds)
-    .map(region => Jam { region, cause: causes.find(speeds, region) })
+  jams = regions.ranked_jams(speeds, settings.thresholds).map(region => examine(speeds, region))
   Study { settings, sensors: screened, interchanges, field: speeds, jams }
+}
+
+fn examine(speeds: Field, region: Region) -> Jam {
+  Jam { region, cause: causes.find(speeds, region), tail: tails.trace(speeds, region) }
 }
 
 // Only an interchange between the site's two sensors can be what's holding traffic up.

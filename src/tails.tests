@@ -1,0 +1,40 @@
+import ./helpers { only_jam, sensor, sketch }
+
+fn tail_in(map: Field) -> Tail { trace(map, only_jam(map)) }
+
+test "a tail grows, waits and retreats" {
+  tail = tail_in(sketch([
+    ".############.",
+    "..########....",
+    "...###........",
+    "..............",
+  ]))
+  expect tail.path.map(cell => cell.row) == [3, 2, 1, 1, 1, 2, 2, 2, 2, 3, 3, 3]
+  expect tail.farthest == Cell { column: 3, row: 1 }
+  expect tail.growth == Leg { meters: 200, seconds: 60 }
+  expect tail.retreat == Leg { meters: 200, seconds: 210 }
+  expect tail.longest_queue == 300
+  expect not tail.leaves_sight
+}
+
+test "a tail that never moves has no legs" {
+  expect tail_in(sketch(["##########.", "..........."])) is Tail { growth: none, retreat: none, .. }
+}
+
+test "a tail may go on behind hatching, off the road or after the map ends" {
+  expect tail_in(sketch(["##########.", "....?......"])).leaves_sight
+  expect tail_in(sketch(["##########."])).leaves_sight
+  expect tail_in(sketch(["##########", ".........."])).leaves_sight
+}
+
+test "a tail's speed is recovered from unevenly spaced sensors" {
+  planted_kmh = each(6, 10, 15, 20)
+  sensors = [0, 700, 1900, 2300, 3600, 4100, 5200, 6000].map(position => {
+    arrival = 10 + (6000 - position) * 60 / (1000 * planted_kmh)
+    sensor(position, 90, minute => if minute >= arrival { 15 } else { 70 })
+  })
+
+  area = grid.Grid { start: 0, origin: 0, columns: 180, rows: 60 }
+  growth = tail_in(field.fill(sensors, area, 1000)).growth else panic("the tail moved")
+  expect growth.kmh().is_near(F64(planted_kmh), 0.5)
+}
