@@ -3,6 +3,7 @@ import printf
 import ./causes { Site }
 import ./clock { hour, minute }
 import ./grid { Cell }
+import ./journeys { Journey }
 import ./road
 import ./screening { Screened }
 import ./study { Jam, Study }
@@ -71,7 +72,7 @@ pub fn details(study: Study, jam: Jam) -> List<Text> {
   grid = study.field.grid
   period = clock.period(grid.time(jam.region.first_column()), grid.time(jam.region.end_column()))
   summary: List<Text> = ["{period}, up to {km(jam.tail.longest_queue)} long", cause(study, jam)]
-  summary + tail_lines(study, jam.tail)
+  summary + tail_lines(study, jam.tail) + [crossing(study, jam.worst_crossing)]
 }
 
 fn cause(study: Study, jam: Jam) -> Text {
@@ -108,6 +109,11 @@ fn tail_lines(study: Study, tail: Tail) -> List<Text> {
 
 fn travel(leg: Leg) -> Text {
   "{km(leg.meters)} in {minutes(leg.seconds)}, at {leg.kmh().to_fixed(1)} km/h"
+}
+
+fn crossing(study: Study, journey: Journey) -> Text {
+  time = clock.hours_and_minutes(study.field.grid.time(journey.points[0].cell().column))
+  "Worst crossing: {km(journey.meters())} in {minutes(journey.seconds())}, joining at {time}"
 }
 
 fn km(meters: Int) -> Text { "{(F64(meters) / 1000.0).to_fixed(1)} km" }

@@ -5,10 +5,11 @@ import ./clock { Time }
 import ./field { Field }
 import ./grid { Grid }
 import ./input { BadInput }
+import ./journeys { Journey }
 import ./regions { Region, Thresholds }
 import ./road
 import ./screening { Screened }
-import ./sensors { Sensor }
+import ./sensors { Sensor, Speed }
 import ./tails { Tail }
 
 pub data Settings {
@@ -18,7 +19,7 @@ pub data Settings {
   until: Time? = none,
 }
 
-pub data Jam { region: Region, cause: Cause, tail: Tail }
+pub data Jam { region: Region, cause: Cause, tail: Tail, worst_crossing: Journey }
 
 pub data Study {
   settings: Settings,
@@ -32,12 +33,18 @@ pub fn analyze(raw: [Sensor], interchanges: [Interchange], settings: Settings) -
   // All the readings are screened, since a short period may not show that a sensor is stuck.
   screened = raw.map(screening.screen)
   speeds = field.fill(screened, grid_for(screened, settings), settings.reach)
-  jams = regions.ranked_jams(speeds, settings.thresholds).map(region => examine(speeds, region))
+  jams = regions.ranked_jams(speeds, settings.thresholds)
+    .map(region => examine(speeds, settings.thresholds.free, region))
   Study { settings, sensors: screened, interchanges, field: speeds, jams }
 }
 
-fn examine(speeds: Field, region: Region) -> Jam {
-  Jam { region, cause: causes.find(speeds, region), tail: tails.trace(speeds, region) }
+fn examine(speeds: Field, free: Speed, region: Region) -> Jam {
+  Jam {
+    region,
+    cause: causes.find(speeds, region),
+    tail: tails.trace(speeds, region),
+    worst_crossing: journeys.worst_crossing(speeds, free, region),
+  }
 }
 
 // Only an interchange between the site's two sensors can be what's holding traffic up.

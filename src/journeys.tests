@@ -1,0 +1,42 @@
+import ./helpers { only_jam, sensor, sketch }
+
+const free_speed = 80 * kmh
+
+test "a car takes each cell at its speed, and hatching at the free speed" {
+  journey = whole_road(sketch(["....", "####", "????"]), free_speed, 1)
+  expect journey.points.map(point => (point.ms, point.mm))
+    == [(30_000, 0), (34_500, 100_000), (60_000, 170_833), (70_501, 200_000), (75_001, 300_000)]
+}
+
+test "a car waits in a standstill until the map ends" {
+  area = grid.Grid { start: 0, origin: 0, columns: 20, rows: 5 }
+  journey = whole_road(field.fill([sensor(0, 10, _ => 0)], area, 1000), free_speed, 0)
+  expect journey.seconds() == 600
+  expect journey.meters() < 17  // The test sensor wavers by 0.1 km/h.
+}
+
+test "the worst crossing is that of the car that meets the longest queue" {
+  map = sketch([
+    "............",
+    "###########.",
+    "....####....",
+    "....##......",
+    "............",
+  ])
+  journey = worst_crossing(map, free_speed, only_jam(map))
+  expect journey.points[0].cell() == Cell { column: 4, row: 1 }
+  expect (journey.meters(), journey.seconds()) == (300, 108)
+}
+
+test "a journey matches a car that moves a little every millisecond" (patch: helpers.Patch) {
+  var meters = 0.0, ms = 0
+  for point in whole_road(helpers.field_of(patch), free_speed, 0).points {
+    while ms < point.ms and meters < 600.0 {
+      row = (meters / 100.0).floor().to_int() else panic("it's finite")
+      meters += F64(patch[ms / 30_000][row].speed_kmh else 80) / 3600.0
+      ms += 1
+    }
+
+    expect meters.is_near(F64(point.mm) / 1000.0, 1.0)
+  }
+}
