@@ -5,6 +5,7 @@ import system
 import ./clock { Time }
 import ./input { BadInput }
 import ./interchanges { Interchange }
+import ./picture/page
 import ./regions { Thresholds }
 import ./report
 import ./road { Direction }
@@ -14,7 +15,8 @@ import ./study { Settings, Study }
 
 // Finds the traffic jams in an expressway's sensor readings.
 type Command =
-  | report(readings: cli.File, Options)  // print what was found
+  | draw(readings: cli.File, Options)    // draw the map as SVG
+  | report(readings: cli.File, Options)  // list every jam, and the rejected readings
   | sample(folder: cli.File)             // make up a morning's data, to try the other commands on
 
 Command is cli.Cli
@@ -22,6 +24,7 @@ Command is cli.Cli
 data Options {
   out: cli.File?,  // save to this file instead of printing
   interchanges: cli.File?,  // a CSV file with the columns name and km
+  title: Text = "Traffic jams in spacetime",  // the heading
   direction: Direction = :increasing,  // how the kilometer posts change as traffic passes them
   slow: Kmh = 40,  // traffic is slow below this many km/h
   free: Kmh = 80,  // measure delay against this many km/h
@@ -99,8 +102,10 @@ fn save_sample(folder: Path) {
 fn run(command: Command) {
   match command {
     :sample(folder) => save_sample(folder.path())
+    :draw(readings, options) =>
+      write(options.out?.path(), page.svg(analyze(readings, options), options.title))
     :report(readings, options) =>
-      write(options.out?.path(), report.text(analyze(readings, options)))
+      write(options.out?.path(), report.text(analyze(readings, options), options.title))
   }
 }
 

@@ -1,5 +1,5 @@
 // These tests run the real main on a simulated machine.
-import server/scenarios { CommandResult, run_command, write_file }
+import server/scenarios { CommandResult, read_file, run_command, write_file }
 
 const quiet_road = """
   sensor,km,time,speed,count
@@ -17,6 +17,7 @@ test "a quiet road is reported" with scenarios {
   with_tool(() => {
     expect run_command("report quiet.csv") == CommandResult {
       stdout: """
+        Traffic jams in spacetime
         K1+000 to K2+100, 2027-01-08 07:00 to 07:02
         2 sensors, with 0% of the map too far from a working one
         No jams were seen
@@ -99,5 +100,17 @@ test "the thresholds decide what's a jam, and what it costs" with scenarios {
     expect run_command("report slow.csv --free 60").stdout.contains("1 jam cost 120 vehicle-hours")
     expect run_command("report slow.csv --slow 15").stdout.contains("No jams were seen")
     expect run_command("report slow.csv --slow 90").exit_code == 2
+  })
+}
+
+test "a picture is printed or saved, with its names escaped" with scenarios {
+  with_tool(() => {
+    write_file("names.csv", "name,km\n四惠桥 <A&B>,1.5\nElsewhere,9\n")
+    svg = run_command("draw quiet.csv --interchanges names.csv").stdout
+    expect svg.starts_with("<svg ") and svg.contains(">四惠桥 &lt;A&amp;B&gt;<")
+    expect not svg.contains("Elsewhere")
+    expect run_command("draw quiet.csv --interchanges names.csv -o map.svg") == CommandResult {}
+    expect read_file("map.svg") == svg
+    expect run_command("draw quiet.csv -o missing/map.svg").exit_code == 3
   })
 }

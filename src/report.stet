@@ -9,8 +9,8 @@ import ./screening { Screened }
 import ./study { Jam, Study }
 import ./tails { Leg, Tail }
 
-pub fn text(study: Study) -> Text {
-  var lines: List<Text> = [extent(study), coverage(study), total(study)]
+pub fn text(study: Study, title: Str) -> Text {
+  var lines: List<Text> = [title, extent(study), coverage(study), total(study)]
   for index, jam in study.jams {
     lines += ["", "{index + 1}. {headline(study, jam)}: {vehicle_hours(jam.region.delay)}"]
     for line in details(study, jam) { lines.push("   {line}") }

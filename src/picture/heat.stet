@@ -1,0 +1,75 @@
+// Paints the speed field, and hatches what's unknown.
+import colors { Color }
+import markup
+import ../field { Field }
+import ../regions { Thresholds }
+import ../sensors { Speed, kmh }
+import ./plot { Plot }
+
+// Half of the shades are for slow traffic, so the step from orange to yellow is a jam's edge.
+// They only get lighter, which keeps their order for a color-blind reader or a gray printer.
+const shades: List<Color> = [
+  "#38061f", "#620b2b", "#8c1330", "#b32430", "#d03f2f", "#e55f33", "#f17f3e", "#f79c4f",
+  "#fbc472", "#fbd386", "#f9dd9b", "#f5e5b0", "#eee9c2", "#e7edd1", "#e1efdc", "#ddf1e6",
+].map(code => colors.parse(code) else panic("that's a color"))
+
+const half = shades.size / 2
+
+fn shade_of(speed: Speed, thresholds: Thresholds) -> Int {
+  claim 0 <= result < 2 * half
+  claim (result < half) == (speed < thresholds.slow)
+
+  if speed < thresholds.slow { return half * speed / thresholds.slow }
+  if speed >= thresholds.free { return 2 * half - 1 }
+  half + half * (speed - thresholds.slow) / (thresholds.free - thresholds.slow)
+}
+
+// SVG paths in columns and rows, with a rectangle for each run of like cells along a row.
+data Layers { shaded: List<Text>, hatched: Text }
+
+fn layers(field: Field, thresholds: Thresholds) -> Layers {
+  var paths = Layers { shaded: List.filled(shades.size, ""), hatched: "" }
+  for row in 0..field.grid.rows {
+    cells =
+      field.columns.map(column => column.rows[row].map(here => shade_of(here.speed, thresholds)))
+    var column = 0
+    for run in cells.chunks_by(shade => shade) {
+      edit path = if run[0] is some(shade) { paths.shaded[shade] } else { paths.hatched }
+      path.add("M{column} {row}h{run.size}v1h-{run.size}z")
+      column += run.size
+    }
+  }
+
+  paths
+}
+
+pub fn draw(field: Field, thresholds: Thresholds) -> Html {
+  paths = layers(field, thresholds)
+  transform = Plot { grid: field.grid }.from_cells()
+  var painted = List<Html>()
+  for shade, path in paths.shaded { painted.push("<path fill='{shades[shade]}' d='{path}'/>\n") }
+
+  """
+    <pattern id='hatch' width='7' height='7' patternUnits='userSpaceOnUse' patternTransform='rotate(45)'>
+      <rect width='7' height='7' fill='#f4f4f4'/><rect width='1.6' height='7' fill='#9aa0a6'/>
+    </pattern>
+    <clipPath id='unknown'><path transform='{transform}' d='{paths.hatched}'/></clipPath>
+    <g id='speeds' transform='{transform}' shape-rendering='crispEdges'>{painted}</g>
+    <rect width='{plot.right}' height='{plot.bottom}' fill='url(#hatch)' clip-path='url(#unknown)'/>
+    """
+}
+
+// The scale of shades, which is 256 pixels wide.
+pub fn scale(thresholds: Thresholds) -> Html {
+  var parts = List<Html>()
+  for index, shade in shades {
+    parts.push("<rect x='{16 * index}' width='16' height='14' fill='{shade}'/>")
+  }
+
+  """
+    <g shape-rendering='crispEdges'>{parts}</g>
+    <text y='30'>0</text>
+    <text x='128' y='30' text-anchor='middle'>{thresholds.slow / kmh}</text>
+    <text x='256' y='30' text-anchor='end'>{thresholds.free / kmh}+ km/h</text>
+    """
+}

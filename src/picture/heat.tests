@@ -1,0 +1,37 @@
+import ../grid { Cell }
+import ../helpers { usual }
+
+fn cells_in(path: Str) -> List<Cell> {
+  var cells = List<Cell>()
+  for rectangle in path.split('M').list()[1..] {
+    [column, row, size, ..] = rectangle.split_in(ascii_set(" hv")).filter_map(word => word.to_int())
+      else panic("that's not a rectangle")
+    for step in 0..size { cells.push(Cell { column: column + step, row }) }
+  }
+
+  cells
+}
+
+table expected_shade(mark: helpers.Mark) -> Int? {
+  :jammed  => 2
+  :heavy   => 7
+  :free    => 15
+  :hatched => none
+}
+
+test "each cell is drawn once, in its shade or hatched" (patch: helpers.Patch) {
+  paths = layers(helpers.field_of(patch), usual)
+  var drawn: List<(Cell, Int?)> = cells_in(paths.hatched).map(cell => (cell, none))
+  for shade, path in paths.shaded {
+    for cell in cells_in(path) { drawn.push((cell, shade)) }
+  }
+
+  expect drawn.size == 36
+  for column, marks in patch {
+    for row, mark in marks {
+      expect drawn.has((Cell { column, row }, expected_shade(mark)))
+    }
+  }
+}
+
+expect shades.map(shade => shade.to_oklab().0).is_sorted()
