@@ -8,7 +8,8 @@ pub data Leg { meters: Int, seconds: Int } where meters > 0, seconds > 0
 pub fn Leg.kmh(self) -> F64 { 3.6 * F64(@meters) / F64(@seconds) }
 
 pub data Tail {
-  path: List<Cell>,    // a cell for each of the jam's columns
+  // A cell for each of the jam's columns, split where the tail jumps to another branch of the jam.
+  strokes: List<List<Cell>>,
   farthest: Cell,      // where it first got farthest upstream
   growth: Leg?,        // from the jam's start to there
   retreat: Leg?,       // from when it last left there to the jam's end
@@ -25,11 +26,16 @@ pub fn trace(field: Field, jam: Region) -> Tail {
   var most_rows = 0
   for index, tail in path { most_rows = max(most_rows, heads[index].row + 1 - tail.row) }
 
+  strokes = split_at_jumps(jam, path)
+  last = path[path.size - 1]
   Tail {
-    path,
+    strokes,
     farthest,
-    growth: leg(path[0], farthest),
-    retreat: leg(turn, path[path.size - 1]),
+    growth: leg(
+      path[0].row - farthest.row - rows_joined(strokes, farthest),
+      farthest.column - path[0].column,
+    ),
+    retreat: leg(last.row - turn.row, last.column - turn.column),
     longest_queue: most_rows * cell_meters,
     leaves_sight: path.any(
       cell => field.at(cell.moved(0, -1)) is none or field.at(cell.moved(1, 0)) is none
@@ -37,10 +43,42 @@ pub fn trace(field: Field, jam: Region) -> Tail {
   }
 }
 
-fn leg(start: Cell, end: Cell) -> Leg? {
-  if start.row == end.row { return none }
-  Leg {
-    meters: (end.row - start.row).abs() * cell_meters,
-    seconds: (end.column - start.column) * cell_seconds,
+fn leg(rows: Int, columns: Int) -> Leg? {
+  if rows > 0 {
+    Leg { meters: rows * cell_meters, seconds: columns * cell_seconds }
+  } else {
+    none
   }
+}
+
+fn split_at_jumps(jam: Region, path: [Cell]) -> List<List<Cell>> {
+  var strokes = List<List<Cell>>()
+  for index, cell in path {
+    if index == 0 or is_jump(jam, path[index - 1], cell) { strokes.push([]) }
+    strokes[strokes.size - 1].push(cell)
+  }
+
+  strokes
+}
+
+// Whether there's road outside the jam between the tails of two neighboring columns.
+fn is_jump(jam: Region, before: Cell, after: Cell) -> Bool {
+  lower = if before.row < after.row { before } else { after }
+  for step in 1..=(after.row - before.row).abs() {
+    if not jam.has(lower.moved(0, step)) { return true }
+  }
+
+  false
+}
+
+// A queue that forms upstream and later merges with the jam takes over as its tail. Nothing
+// traveled that distance, so counting it would overstate how fast the tail meets drivers.
+fn rows_joined(strokes: [List<Cell>], until: Cell) -> Int {
+  var rows = 0
+  for index in 1..strokes.size {
+    (earlier, start) = (strokes[index - 1], strokes[index][0])
+    if start.column <= until.column { rows += max(earlier[earlier.size - 1].row - start.row, 0) }
+  }
+
+  rows
 }

@@ -2,6 +2,8 @@ import ./helpers { only_jam, sensor, sketch }
 
 fn tail_in(map: Field) -> Tail { trace(map, only_jam(map)) }
 
+fn Tail.rows(self) -> List<List<Int>> { @strokes.map(stroke => stroke.map(cell => cell.row)) }
+
 test "a tail grows, waits and retreats" {
   tail = tail_in(sketch([
     ".############.",
@@ -9,12 +11,25 @@ test "a tail grows, waits and retreats" {
     "...###........",
     "..............",
   ]))
-  expect tail.path.map(cell => cell.row) == [3, 2, 1, 1, 1, 2, 2, 2, 2, 3, 3, 3]
+  expect tail.rows() == [[3, 2, 1, 1, 1, 2, 2, 2, 2, 3, 3, 3]]
   expect tail.farthest == Cell { column: 3, row: 1 }
   expect tail.growth == Leg { meters: 200, seconds: 60 }
   expect tail.retreat == Leg { meters: 200, seconds: 210 }
   expect tail.longest_queue == 300
   expect not tail.leaves_sight
+}
+
+test "joining another queue isn't travel" {
+  tail = tail_in(sketch([
+    "##########.",
+    "..########.",
+    "......####.",
+    "......###..",
+    "....#####..",
+    "...........",
+  ]))
+  expect tail.rows() == [[5, 5, 4, 4], [1, 1, 1, 1, 1, 3]]
+  expect tail.growth == Leg { meters: 100, seconds: 120 }
 }
 
 test "a tail that never moves has no legs" {
