@@ -40,6 +40,8 @@ pub fn Grid.middle_time(self, column: Int) -> Int { @time(column) + cell_seconds
 
 pub fn Grid.middle_position(self, row: Int) -> Int { @position(row) + cell_meters / 2 }
 
+pub fn Grid.column_at(self, time: Int) -> Int { (time - @start).floor_div(cell_seconds) }
+
 pub fn Grid.row_at(self, position: Int) -> Int { (position - @origin).floor_div(cell_meters) }
 
 expect covering(40, 120, 1050, 2000) == Grid { start: 30, origin: 1000, columns: 3, rows: 11 }

@@ -2,6 +2,7 @@
 import markup
 import unicode
 import ../clock { day, minute }
+import ../grid { Grid }
 import ../interchanges { Interchange }
 import ../report
 import ../road
@@ -9,7 +10,7 @@ import ../screening { Screened }
 import ../study { Study }
 import ./plot { Plot, bottom, left, right, top }
 
-const max_ticks = 13
+const max_ticks = 15
 const name_spacing = 17.0
 const name_columns = 22
 
@@ -33,10 +34,14 @@ fn ticks(low: Int, high: Int, steps: [Int]) -> List<Int> {
   values
 }
 
+pub fn time_ticks(grid: Grid) -> List<Int> {
+  steps = [1, 2, 5, 10, 15, 20, 30, 60, 120, 180, 360, 720, 1440].map(minutes => minutes * minute)
+  ticks(grid.start, grid.time(grid.columns), steps)
+}
+
 fn times(map: Plot) -> List<Html> {
-  steps = [1, 2, 5, 10, 15, 30, 60, 120, 180, 360, 720, 1440].map(minutes => minutes * minute)
   var labels = List<Html>()
-  for index, time in ticks(map.grid.start, map.grid.time(map.grid.columns), steps) {
+  for index, time in time_ticks(map.grid) {
     x = map.x_at(time)
     labels.push("<path class='rule' d='M{x} {bottom}v5'/>")
     labels.push("<text x='{x}' y='{bottom + 20.0}'>{clock.hours_and_minutes(time)}</text>\n")
@@ -100,7 +105,7 @@ fn sensor_mark(map: Plot, sensor: Screened) -> Html {
 }
 
 expect ticks(-250, 200, [100, 200]) == [-200, -100, 0, 100, 200]
-expect ticks(0, 3000, [100]).first_items(3) == [0, 300, 600]
+expect ticks(0, 4000, [100]).first_items(3) == [0, 300, 600]
 
 expect spread([200.0, 201.0, 400.0, bottom, bottom], 10.0)
   == [200.0, 210.0, 400.0, bottom - 10.0, bottom]
