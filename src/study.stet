@@ -3,7 +3,7 @@ import ./causes { Cause, Site }
 import ./interchanges { Interchange }
 import ./clock { Time }
 import ./field { Field }
-import ./grid { Grid }
+import ./grid { Cell, Grid }
 import ./input { BadInput }
 import ./journeys { Journey }
 import ./regions { Region, Thresholds }
@@ -33,12 +33,35 @@ pub fn analyze(raw: [Sensor], interchanges: [Interchange], settings: Settings) -
   // All the readings are screened, since a short period may not show that a sensor is stuck.
   screened = raw.map(screening.screen)
   speeds = field.fill(screened, grid_for(screened, settings), settings.reach)
-  jams = regions.ranked_jams(speeds, settings.thresholds)
-    .map(region => examine(speeds, settings.thresholds.free, region))
+  jams = find_jams(speeds, settings.thresholds)
   Study { settings, sensors: screened, interchanges, field: speeds, jams }
 }
 
+fn find_jams(speeds: Field, thresholds: Thresholds) -> List<Jam> {
+  // No cell is counted twice, and only slow cells are counted.
+  claim every cell: Cell {
+    result.sum(jam => regions.occurrences(cell, jam.region.cells))
+      <= if regions.is_slow(speeds, thresholds, cell) { 1 } else { 0 }
+  }
+
+  claim every rank in 1..result.size { result[rank - 1].region.delay >= result[rank].region.delay }
+  claim every jam in result {
+    if jam.cause.site() is some(site) { causes.is_in_sight(speeds, site) }
+  }
+
+  ranked = regions.ranked_jams(speeds, thresholds)
+  jams = ranked.map(region => examine(speeds, thresholds.free, region))
+  prove every cell: Cell {
+    jams.sum(jam => regions.occurrences(cell, jam.region.cells))
+      == ranked.sum(region => regions.occurrences(cell, region.cells))
+  }
+
+  jams
+}
+
 fn examine(speeds: Field, free: Speed, region: Region) -> Jam {
+  claim identical(result.region, region)
+
   Jam {
     region,
     cause: causes.find(speeds, region),

@@ -30,6 +30,13 @@ pub fn Traffic.toward(self, other: Traffic, share: F64) -> Traffic {
 
 // The sensor's readings around `time`, averaged, or none if it isn't working then.
 pub fn measured(sensor: Screened, time: Int) -> Traffic? {
+  // A sensor only counts as working within a minute of a trusted reading that has a speed.
+  claim if result is not none {
+    sensor.interval is some(length) and any reading in sensor.readings {
+      reading.speed is not none and reading.time - 60 <= time < reading.time + length + 60
+    }
+  }
+
   interval = try sensor.interval
 
   // A reading's weight is greatest if `time` is in its middle, and falls to zero at `radius`.
