@@ -15,6 +15,9 @@ const shades: List<Color> = [
 
 const half = shades.size / 2
 
+// That's a day, at about three to a pixel. More detail would only make the file slow to open.
+const max_shaded_columns = 2880
+
 fn shade_of(speed: Speed, thresholds: Thresholds) -> Int {
   claim 0 <= result < 2 * half
   claim (result < half) == (speed < thresholds.slow)
@@ -24,14 +27,28 @@ fn shade_of(speed: Speed, thresholds: Thresholds) -> Int {
   half + half * (speed - thresholds.slow) / (thresholds.free - thresholds.slow)
 }
 
+// Each group of columns is shaded by its mean speed, but hatching stays exact.
+fn row_shades(speeds: [Speed?], group_size: Int, thresholds: Thresholds) -> List<Int?> {
+  var cells = List<Int?>()
+  for group in speeds.chunks(group_size) {
+    known = group.filter_map(speed => speed)
+    total = known.sum(speed => Int(speed))
+    for speed in group {
+      cells.push(speed.map(_ => shade_of(total / known.size, thresholds)))
+    }
+  }
+
+  cells
+}
+
 // SVG paths in columns and rows, with a rectangle for each run of like cells along a row.
 data Layers { shaded: List<Text>, hatched: Text }
 
 fn layers(field: Field, thresholds: Thresholds) -> Layers {
   var paths = Layers { shaded: List.filled(shades.size, ""), hatched: "" }
+  group_size = field.grid.columns.ceil_div(max_shaded_columns)
   for row in 0..field.grid.rows {
-    cells =
-      field.columns.map(column => column.rows[row].map(here => shade_of(here.speed, thresholds)))
+    cells = row_shades(field.columns.map(column => column.rows[row]?.speed), group_size, thresholds)
     var column = 0
     for run in cells.chunks_by(shade => shade) {
       edit path = if run[0] is some(shade) { paths.shaded[shade] } else { paths.hatched }

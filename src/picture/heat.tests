@@ -35,3 +35,6 @@ test "each cell is drawn once, in its shade or hatched" (patch: helpers.Patch) {
 }
 
 expect shades.map(shade => shade.to_oklab().0).is_sorted()
+
+expect row_shades([0, none, 200, none, none, none, 800], 3, usual)
+  == [2, none, 2, none, none, none, 15]
