@@ -23,6 +23,18 @@ test "the causes that the simulation planted are found" {
   }
 }
 
+test "a bottleneck isn't blamed when the sensors after it are stuck" {
+  var readings = sensors.parse(sample.readings_csv(), :increasing)
+  for edit sensor in readings {
+    if sensor.name is not "S21" | "S22" { continue }
+    for edit reading in sensor.readings { reading.speed = 770 }
+  }
+
+  study = analyze(readings, [], Settings { thresholds: usual, reach: 1000 })
+  expect study.jams[0].cause is :hidden(_)
+  expect study.jams.filter_map(jam => jam.cause.site()?.upstream) == [23_100, 5900, 5900]
+}
+
 // Counts the posts in a file's second column from the other end of the road.
 fn mirrored(file: Str) -> Text {
   file.lines()

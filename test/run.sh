@@ -29,5 +29,20 @@ expect_exit 0 "$PROGRAM" --help
 expect_text out usage
 
 expect_exit 0 "$PROGRAM" sample demo
-expect_exit 0 "$PROGRAM" report demo/readings.csv
+expect_exit 0 "$PROGRAM" report demo/readings.csv --interchanges demo/interchanges.csv
 expect_text out 'S22 at K19+300: frozen 2027-01-08 06:00 to 08:00'
+
+# This is the extract in README.md.
+cat > expected <<'END'
+1. 望海桥 Wanghai: 2,168 vehicle-hours
+   2027-01-08 07:32 to 09:43, up to 11.8 km long
+   Bottleneck near K17+450, between S20 and S21
+   Tail ran upstream 11.7 km in 96 min, at 7.3 km/h
+   Tail reached K5+650 at 09:08
+   Tail drew back 2.3 km in 16 min, at 8.6 km/h
+   Worst crossing: 9.0 km in 31 min, joining at 08:33
+END
+sed -n 6,12p out | diff expected -
+
+expect_exit 0 "$PROGRAM" draw demo/readings.csv --interchanges demo/interchanges.csv -o map.svg
+expect_text map.svg '4 jams cost 2,620 vehicle-hours'

@@ -1,0 +1,54 @@
+#!/usr/bin/env python3
+"""Runs the built program on a week of a 100 km road, with a planted jam every morning.
+
+An argument sets another number of days. 34 is the most that fits on one map.
+"""
+import datetime
+import os
+import random
+import re
+import subprocess
+import sys
+from xml.etree import ElementTree
+
+days = int(sys.argv[1]) if len(sys.argv) > 1 else 7
+noise = random.Random(1)
+posts = [0] + [500 * i + noise.randrange(-150, 150) for i in range(1, 200)] + [99_950]
+bottleneck = 80_250
+
+
+def is_jammed(post, hour):
+    """From 07:00 the tail runs upstream at 10 km/h for three hours, and then comes back."""
+    return bottleneck - 10_000 * (3 - abs(hour - 10)) < post < bottleneck
+
+
+def run(*arguments):
+    return subprocess.run(
+        [os.environ["PROGRAM"], *arguments], check=True, stdout=subprocess.PIPE, encoding="utf-8"
+    ).stdout
+
+
+with open("large.csv", "w") as file:
+    file.write("sensor,km,time,speed,count\n")
+    for minute in range(days * 1440):
+        time = str(datetime.datetime(2027, 1, 4) + datetime.timedelta(minutes=minute))
+        for post in posts:
+            mean = 20 if is_jammed(post, minute % 1440 / 60) else 60
+            speed = mean + noise.uniform(-1, 1)
+            file.write(f"S{post},{post / 1000},{time},{speed:.1f},{49 + minute % 3}\n")
+
+report = run("report", "large.csv")
+delays = re.findall(r"^\d+\. .*: ([\d,]+) vehicle-hours", report, re.M)
+gaps = re.findall(r"Bottleneck near .*, between S(\d+) and S(\d+)", report)
+tail_speeds = re.findall(r"at ([\d.]+) km/h", report)
+assert (len(delays), len(gaps), len(tail_speeds)) == (days, days, 2 * days), report
+
+# The jam is a triangle of 30 km by 6 hours, where 3,000 vehicles an hour do 20 km/h and not 80.
+# Smoothing blurs its edges, which may lose up to one sensor gap of its mean length of 15 km.
+exact_delay = 30 * 6 / 2 * 3000 * (1 / 20 - 1 / 80)
+assert all(14.5 / 15 < int(each.replace(",", "")) / exact_delay <= 1 for each in delays), report
+assert all(int(before) < bottleneck < int(after) for before, after in gaps), report
+assert all(abs(float(speed) - 10) <= 0.2 for speed in tail_speeds), report
+
+picture = ElementTree.fromstring(run("draw", "large.csv"))
+assert len(picture.findall("*[@id='jams']/*[@class='outline']")) == days
