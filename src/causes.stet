@@ -83,8 +83,6 @@ fn site_of(field: Field, head: Cell) -> Site? {
   claim if result is some(site) { is_in_sight(field, site) }
 
   (some(upstream), some(downstream)) = sensors_around(field, head) else return none
-  prove upstream <= field.grid.middle_position(head.row) <= downstream
-  prove field.grid.row_at(upstream) <= head.row <= field.grid.row_at(downstream)
   first_row = field.grid.row_at(upstream)
   for row in first_row..field.grid.row_at(downstream) + 1 {
     invariant every cell: Cell {

@@ -86,11 +86,6 @@ fn slow_cells(field: Field, thresholds: Thresholds) -> List<Cell> {
 
   var cells = List<Cell>()
   for column in 0..field.columns.size {
-    invariant every cell: Cell {
-      occurrences(cell, cells)
-        == if is_slow(field, thresholds, cell) and cell.column < column { 1 } else { 0 }
-    }
-
     for row in 0..field.columns[column].rows.size {
       invariant every cell: Cell {
         occurrences(cell, cells)
