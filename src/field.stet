@@ -43,7 +43,7 @@ spec fn in_order(anchors: [Anchor]) -> Bool {
 
 spec fn is_watched(sensors: [Screened], reach: Int, time: Int, position: Int) -> Bool {
   any sensor in sensors {
-    traffic.measured(sensor, time) is not none and (sensor.position - position).abs() <= reach
+    sensor.is_working(time) and (sensor.position - position).abs() <= reach
   }
 }
 
@@ -83,11 +83,11 @@ fn anchors_at(sensors: [Screened], time: Int) -> List<Anchor> {
   claim every anchor in result {
     anchor.sensor < sensors.size
       and anchor.position == sensors[anchor.sensor].position
-      and traffic.measured(sensors[anchor.sensor], time) is not none
+      and sensors[anchor.sensor].is_working(time)
   }
 
   claim every sensor in sensors {
-    if traffic.measured(sensor, time) is not none {
+    if sensor.is_working(time) {
       any anchor in result { anchor.position == sensor.position }
     }
   }

@@ -1,7 +1,7 @@
 // Rejects what a sensor says while it's stuck.
 import ./clock { hour, minute }
 import ./road { Position }
-import ./sensors { Reading, Sensor }
+import ./sensors { Reading, Sensor, in_time_order }
 
 // The seconds that one reading covers.
 pub type Interval = Int where 1 <= it <= hour
@@ -26,11 +26,21 @@ pub type Screened {
   pub readonly faults: List<Fault>,
   pub readonly impossible_rows: Int,
 }
+  claim in_time_order(@readings)
   claim every reading in @readings {
     every fault in @faults { reading.time < fault.start or reading.time >= fault.end }
   }
 
+// A sensor is working within a minute of a trusted reading that has a speed.
+pub spec fn Screened.is_working(self, time: Int) -> Bool {
+  @interval is some(length) and any reading in @readings {
+    reading.speed is not none and reading.time - 60 <= time < reading.time + length + 60
+  }
+}
+
 pub fn screen(sensor: Sensor) -> Screened {
+  proved require in_time_order(sensor.readings)
+
   // Nothing is made up, and a reading is only dropped for a fault that's reported.
   claim every reading in result.readings { sensor.readings.has(reading) }
   claim every reading in sensor.readings {

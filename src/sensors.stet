@@ -21,11 +21,21 @@ pub data Sensor {
   impossible_rows: Int = 0,  // left out for an error code, such as a speed of -1 or 255
 }
 
+pub spec fn in_time_order(readings: [Reading]) -> Bool {
+  every j in 0..readings.size {
+    every i in 0..j { readings[i].time < readings[j].time }
+  }
+}
+
 data Row { sensor: Text, km: Text, time: Text, speed: F64?, count: Int? }
 Row is csv.Csv
 
 // Returns the sensors in the order that traffic passes them. Rows may come in any order.
 pub fn parse(text: Str, direction: Direction) -> List<Sensor> {
+  claim if succeeds {
+    every sensor in result { in_time_order(sensor.readings) }
+  }
+
   var by_name = Map<Text, Sensor>()
   input.each_row<Row>(text, row => add_row(edit by_name, row, direction))
   if by_name.is_empty() { fail BadInput { message: "there are no readings" } }
@@ -71,6 +81,8 @@ fn Row.reading(self, time: Time) -> Reading? {
 }
 
 fn Sensor.put_in_order(edit self) {
+  claim if succeeds { in_time_order(@readings) }
+
   @readings.sort_by_int(reading => reading.time)
   @readings.dedup()
   for i in 1..@readings.size {

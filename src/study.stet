@@ -9,7 +9,7 @@ import ./journeys { Journey }
 import ./regions { Region, Thresholds }
 import ./road
 import ./screening { Screened }
-import ./sensors { Sensor, Speed }
+import ./sensors { Sensor, Speed, in_time_order }
 import ./tails { Tail }
 
 pub data Settings {
@@ -30,6 +30,8 @@ pub data Study {
 }
 
 pub fn analyze(raw: [Sensor], interchanges: [Interchange], settings: Settings) -> Study {
+  proved require every sensor in raw { in_time_order(sensor.readings) }
+
   // All the readings are screened, since a short period may not show that a sensor is stuck.
   screened = raw.map(screening.screen)
   speeds = field.fill(screened, grid_for(screened, settings), settings.reach)

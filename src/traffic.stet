@@ -1,7 +1,7 @@
 // The state of traffic at one place and time, and what one sensor says of it.
 import ./clock { hour }
 import ./screening { Interval, Screened }
-import ./sensors { Reading, Speed }
+import ./sensors { Reading, Speed, in_time_order }
 
 pub type Flow = u32  // vehicles per hour, in all lanes
 
@@ -30,12 +30,7 @@ pub fn Traffic.toward(self, other: Traffic, share: F64) -> Traffic {
 
 // The sensor's readings around `time`, averaged, or none if it isn't working then.
 pub fn measured(sensor: Screened, time: Int) -> Traffic? {
-  // A sensor only counts as working within a minute of a trusted reading that has a speed.
-  claim if result is not none {
-    sensor.interval is some(length) and any reading in sensor.readings {
-      reading.speed is not none and reading.time - 60 <= time < reading.time + length + 60
-    }
-  }
+  claim (result is not none) == sensor.is_working(time)
 
   interval = try sensor.interval
 
@@ -66,6 +61,12 @@ fn shows_working(reading: Reading, interval: Interval, time: Int) -> Bool {
 }
 
 fn starting_between(readings: [Reading], after: Int, before: Int) -> [Reading] {
+  proved require in_time_order(readings)
+  claim every reading in result { readings.has(reading) }
+  claim every reading in readings {
+    if after < reading.time < before { result.has(reading) }
+  }
+
   later = readings[readings.partition_point(reading => reading.time <= after)..]
   later[..later.find_where(reading => reading.time >= before) else later.size]
 }
