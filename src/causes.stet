@@ -26,17 +26,24 @@ pub fn Cause.site(self) -> Site? {
   }
 }
 
-// Neither the site's cell nor any of the road between its sensors is hatched at that time.
+// The site's cell is between two sensors that are working at that time, and neither it nor any of
+// the road between them is hatched then.
 pub spec fn is_in_sight(field: Field, site: Site) -> Bool {
-  field.at(site.cell) is not none and every cell: Cell {
-    begins = field.grid.origin + cell.row * cell_meters
-    is_between = site.upstream < begins + cell_meters and begins <= site.downstream
-    if cell.column == site.cell.column and is_between { field.at(cell) is not none }
-  }
+  field.columns.get(site.cell.column) is some(snapshot)
+    and snapshot.working.has(site.upstream)
+    and snapshot.working.has(site.downstream)
+    and site.upstream <= field.grid.exact_middle_position(site.cell.row)
+    and field.grid.exact_middle_position(site.cell.row + 1) <= site.downstream
+    and field.at(site.cell) is not none
+    and every cell: Cell {
+      begins = field.grid.origin + cell.row * cell_meters
+      is_between = site.upstream < begins + cell_meters and begins <= site.downstream
+      if cell.column == site.cell.column and is_between { field.at(cell) is not none }
+    }
 }
 
 pub fn find(field: Field, jam: Region) -> Cause {
-  claim if result.site() is some(site) { is_in_sight(field, site) }
+  claim if result.site() is some(site) { jam.cells.has(site.cell) and is_in_sight(field, site) }
 
   heads = jam.heads()
   if standing_head(field, heads) is some(head) {
@@ -53,6 +60,8 @@ pub fn find(field: Field, jam: Region) -> Cause {
 
 // A typical one of the heads in the gap where they stood longest.
 fn standing_head(field: Field, heads: [Cell]) -> Cell? {
+  claim if result is some(head) { heads.has(head) }
+
   by_gap = heads.group_by(head => sensors_around(field, head)).values()
   longest = try by_gap.max_by(group => standing_seconds(group))
   if standing_seconds(longest) < min_standing_seconds { return none }
@@ -80,7 +89,7 @@ fn sensors_around(field: Field, head: Cell) -> (Position?, Position?) {
 // Speeds between two sensors are interpolated, so the real head could be anywhere between them.
 // If any of that road is hatched, nothing is blamed, even though the jam seems to end before it.
 fn site_of(field: Field, head: Cell) -> Site? {
-  claim if result is some(site) { is_in_sight(field, site) }
+  claim if result is some(site) { site.cell == head and is_in_sight(field, site) }
 
   (some(upstream), some(downstream)) = sensors_around(field, head) else return none
   first_row = field.grid.row_at(upstream)

@@ -47,15 +47,43 @@ spec fn is_watched(sensors: [Screened], reach: Int, time: Int, position: Int) ->
   }
 }
 
-// A cell is hatched if its middle is more than `reach` meters from every working sensor.
+// The cells that have a speed are just those of the grid whose middle is within `reach` meters of a
+// working sensor.
+pub spec fn Field.is_hatched_beyond(self, reach: Int, sensors: [Screened]) -> Bool {
+  every cell: Cell {
+    is_on_map = 0 <= cell.column < @grid.columns and 0 <= cell.row < @grid.rows
+    (@at(cell) is not none)
+      == (is_on_map
+        and is_watched(
+          sensors,
+          reach,
+          @grid.exact_middle_time(cell.column),
+          @grid.exact_middle_position(cell.row),
+        ))
+  }
+}
+
+// Each column lists the sensors that are working in the middle of it, and no others.
+pub spec fn Field.lists_working(self, sensors: [Screened]) -> Bool {
+  every column, snapshot in @columns {
+    are_working(snapshot.working, sensors, @grid.exact_middle_time(column))
+  }
+}
+
+spec fn are_working(positions: [Position], sensors: [Screened], time: Int) -> Bool {
+  every position: Position {
+    positions.has(position) == has_working_sensor(sensors, time, position)
+  }
+}
+
+pub spec fn has_working_sensor(sensors: [Screened], time: Int, position: Int) -> Bool {
+  any sensor in sensors { sensor.position == position and sensor.is_working(time) }
+}
+
 pub fn fill(sensors: [Screened], grid: Grid, reach: Int) -> Field {
   claim result.grid == grid
-  claim every column in 0..grid.columns {
-    every row in 0..grid.rows {
-      (result.at(Cell { column, row }) is not none)
-        == is_watched(sensors, reach, grid.middle_time(column), grid.middle_position(row))
-    }
-  }
+  claim result.is_hatched_beyond(reach, sensors)
+  claim result.lists_working(sensors)
 
   columns = parallel.filled_by(
     grid.columns,
@@ -67,8 +95,11 @@ pub fn fill(sensors: [Screened], grid: Grid, reach: Int) -> Field {
 fn snapshot(sensors: [Screened], grid: Grid, reach: Int, time: Int) -> Snapshot {
   claim result.rows.size == grid.rows
   claim every row in 0..grid.rows {
-    (result.rows[row] is not none) == is_watched(sensors, reach, time, grid.middle_position(row))
+    (result.rows[row] is not none)
+      == is_watched(sensors, reach, time, grid.exact_middle_position(row))
   }
+
+  claim are_working(result.working, sensors, time)
 
   anchors = anchors_at(sensors, time)
   rows = List.filled_by(

@@ -40,6 +40,11 @@ pub fn Grid.middle_time(self, column: Int) -> Int { @time(column) + cell_seconds
 
 pub fn Grid.middle_position(self, row: Int) -> Int { @position(row) + cell_meters / 2 }
 
+// The same two middles for claims, whose arithmetic can't overflow for a cell far off the map.
+pub spec fn Grid.exact_middle_time(self, column: Int) -> Int { @start + 30 * column + 15 }
+
+pub spec fn Grid.exact_middle_position(self, row: Int) -> Int { @origin + 100 * row + 50 }
+
 pub fn Grid.column_at(self, time: Int) -> Int { (time - @start).floor_div(cell_seconds) }
 
 pub fn Grid.row_at(self, position: Int) -> Int { (position - @origin).floor_div(cell_meters) }

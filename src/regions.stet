@@ -26,6 +26,8 @@ pub fn Region.end_column(self) -> Int { @cells[@cells.size - 1].column + 1 }
 
 // Its farthest cell downstream in each of its columns.
 pub fn Region.heads(self) -> List<Cell> {
+  claim every head in result { @cells.has(head) }
+
   @cells.chunks_by(cell => cell.column).map(column => column[column.size - 1])
 }
 
