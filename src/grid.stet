@@ -17,10 +17,22 @@ pub fn Cell.moved(self, columns: Int, rows: Int) -> Cell {
 
 pub data Grid { start: Int, origin: Int, columns: Extent, rows: Extent }
 
+pub spec fn Grid.has_time(self, time: Int) -> Bool { @start <= time < @start + 30 * @columns }
+
+pub spec fn Grid.has_position(self, position: Int) -> Bool {
+  @origin <= position < @origin + 100 * @rows
+}
+
 // The smallest grid that holds the times `start..end` and the positions `first..=last`, or none if
 // that's too large.
 pub fn covering(start: Int, end: Int, first: Int, last: Int) -> Grid? {
   require start < end, first <= last
+  claim if result is some(area) {
+    area.has_time(start)
+      and area.has_time(end - 1)
+      and area.has_position(first)
+      and area.has_position(last)
+  }
 
   first_column = start.floor_div(cell_seconds)
   first_row = first.floor_div(cell_meters)

@@ -72,6 +72,12 @@ fn write(out: Path?, text: Str) {
 }
 
 fn analyze(readings: cli.File, options: Options) -> Study {
+  claim if succeeds {
+    result.settings.reach == options.reach
+      and result.settings.thresholds.slow == options.slow * kmh
+      and result.settings.thresholds.free == options.free * kmh
+  }
+
   settings = Settings {
     thresholds: Thresholds { slow: options.slow * kmh, free: options.free * kmh },
     reach: options.reach,

@@ -271,7 +271,7 @@ fn index_of(cells: [Cell], cell: Cell) -> Size? {
 }
 
 // The vehicles that cross the cell, times the seconds that each one loses there.
-fn delay_in(field: Field, thresholds: Thresholds, cell: Cell) -> Int {
+pub fn delay_in(field: Field, thresholds: Thresholds, cell: Cell) -> Int {
   // No slow cell can cancel another's delay.
   claim if is_slow(field, thresholds, cell) { result >= 0 }
 

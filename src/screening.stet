@@ -38,15 +38,19 @@ pub spec fn Screened.is_working(self, time: Int) -> Bool {
   }
 }
 
+// Nothing is made up, and a reading is only dropped for a fault that's reported.
+pub spec fn Screened.is_screened_from(self, sensor: Sensor) -> Bool {
+  @name == sensor.name
+    and @position == sensor.position
+    and every reading in @readings { sensor.readings.has(reading) }
+    and every reading in sensor.readings {
+      @readings.has(reading) or any fault in @faults { fault.start <= reading.time < fault.end }
+    }
+}
+
 pub fn screen(sensor: Sensor) -> Screened {
   proved require in_time_order(sensor.readings)
-
-  // Nothing is made up, and a reading is only dropped for a fault that's reported.
-  claim every reading in result.readings { sensor.readings.has(reading) }
-  claim every reading in sensor.readings {
-    result.readings.has(reading)
-      or any fault in result.faults { fault.start <= reading.time < fault.end }
-  }
+  claim result.is_screened_from(sensor)
 
   interval = usual_interval(sensor.readings)
   faults: List<Fault> = if interval is some(seconds) {

@@ -6,7 +6,7 @@ import ./field { Field }
 import ./grid { Cell, Grid }
 import ./input { BadInput }
 import ./journeys { Journey }
-import ./regions { Region, Thresholds }
+import ./regions { Region, Thresholds, is_lasting, is_whole_region }
 import ./road
 import ./screening { Screened }
 import ./sensors { Sensor, Speed, in_time_order }
@@ -21,16 +21,89 @@ pub data Settings {
 
 pub data Jam { region: Region, cause: Cause, tail: Tail, worst_crossing: Journey }
 
-pub data Study {
-  settings: Settings,
-  sensors: List<Screened>,
-  interchanges: List<Interchange>,
-  field: Field,
-  jams: List<Jam>,  // with the worst first
+// The picture and the report are made from a Study, so the rules of the analysis are stated here.
+pub type Study {
+  pub readonly settings: Settings,
+  pub readonly sensors: List<Screened>,
+  pub readonly interchanges: List<Interchange>,
+  pub readonly field: Field,
+  pub readonly jams: List<Jam>,
+}
+  claim @field.is_hatched_beyond(@settings.reach, @sensors)
+  claim are_the_lasting_regions(@jams, @field, @settings.thresholds)
+  claim counts_delay_once(@jams, @field, @settings.thresholds)
+  claim has_worst_first(@jams)
+  claim every jam in @jams { blames_only_what_was_seen(jam, @field, @sensors) }
+
+// No lasting slow region is split, joined to another or left out, and nothing else is a jam.
+spec fn are_the_lasting_regions(jams: [Jam], speeds: Field, thresholds: Thresholds) -> Bool {
+  every jam in jams {
+    is_whole_region(speeds, thresholds, jam.region.cells) and is_lasting(jam.region.cells)
+  }
+    and every cells: List<Cell> {
+      if is_whole_region(speeds, thresholds, cells) and is_lasting(cells) {
+        any jam in jams {
+          every cell in cells { jam.region.cells.has(cell) }
+        }
+      }
+    }
+}
+
+// No cell is counted twice, only slow cells are counted, and a jam's delay is that of its cells.
+spec fn counts_delay_once(jams: [Jam], speeds: Field, thresholds: Thresholds) -> Bool {
+  every cell: Cell {
+    jams.sum(jam => regions.occurrences(cell, jam.region.cells))
+      <= if regions.is_slow(speeds, thresholds, cell) { 1 } else { 0 }
+  }
+    and every jam in jams {
+      jam.region.delay == jam.region.cells.sum(cell => regions.delay_in(speeds, thresholds, cell))
+    }
+}
+
+spec fn has_worst_first(jams: [Jam]) -> Bool {
+  every rank in 1..jams.size { jams[rank - 1].region.delay >= jams[rank].region.delay }
+}
+
+// What's blamed is a cell of the jam, on unhatched road between two working sensors.
+spec fn blames_only_what_was_seen(jam: Jam, speeds: Field, sensors: [Screened]) -> Bool {
+  site = jam.cause.site() else return true
+  time = speeds.grid.exact_middle_time(site.cell.column)
+  jam.region.cells.has(site.cell)
+    and causes.is_in_sight(speeds, site)
+    and field.has_working_sensor(sensors, time, site.upstream)
+    and field.has_working_sensor(sensors, time, site.downstream)
+}
+
+// The map reaches every sensor, and every trusted reading that begins in the chosen period.
+spec fn takes_in_everything(area: Grid, sensors: [Screened], settings: Settings) -> Bool {
+  every sensor in sensors {
+    area.has_position(sensor.position) and every reading in sensor.readings {
+      if sensor.interval is not none and settings.includes(reading.time) {
+        area.has_time(reading.time)
+      }
+    }
+  }
+}
+
+spec fn Settings.includes(self, time: Int) -> Bool {
+  if @since is some(since) and time < since { return false }
+  if @until is some(until) { time < until } else { true }
 }
 
 pub fn analyze(raw: [Sensor], interchanges: [Interchange], settings: Settings) -> Study {
   proved require every sensor in raw { in_time_order(sensor.readings) }
+  claim if succeeds {
+    result.settings == settings and result.interchanges == interchanges
+  }
+
+  claim if succeeds {
+    result.sensors.size == raw.size
+      and every index, sensor in raw { result.sensors[index].is_screened_from(sensor) }
+  }
+
+  claim if succeeds {
+    takes_in_everything(result.field.grid, result.sensors, settings)
+  }
 
   // All the readings are screened, since a short period may not show that a sensor is stuck.
   screened = raw.map(screening.screen)
@@ -40,15 +113,13 @@ pub fn analyze(raw: [Sensor], interchanges: [Interchange], settings: Settings) -
 }
 
 fn find_jams(speeds: Field, thresholds: Thresholds) -> List<Jam> {
-  // No cell is counted twice, and only slow cells are counted.
-  claim every cell: Cell {
-    result.sum(jam => regions.occurrences(cell, jam.region.cells))
-      <= if regions.is_slow(speeds, thresholds, cell) { 1 } else { 0 }
-  }
-
-  claim every rank in 1..result.size { result[rank - 1].region.delay >= result[rank].region.delay }
+  claim are_the_lasting_regions(result, speeds, thresholds)
+  claim counts_delay_once(result, speeds, thresholds)
+  claim has_worst_first(result)
   claim every jam in result {
-    if jam.cause.site() is some(site) { causes.is_in_sight(speeds, site) }
+    if jam.cause.site() is some(site) {
+      jam.region.cells.has(site.cell) and causes.is_in_sight(speeds, site)
+    }
   }
 
   ranked = regions.ranked_jams(speeds, thresholds)
@@ -84,6 +155,8 @@ pub fn Study.interchange_at(self, site: Site) -> Interchange? {
 
 // The map takes in stuck sensors too, so that what's missing shows as hatching.
 fn grid_for(sensors: [Screened], settings: Settings) -> Grid {
+  claim if succeeds { takes_in_everything(result, sensors, settings) }
+
   times = sensors.flat_map(outer_times)
   (some(earliest), some(latest)) = (times.min(), times.max())
     else fail BadInput { message: "no sensor has enough readings" }
@@ -106,6 +179,12 @@ fn grid_for(sensors: [Screened], settings: Settings) -> Grid {
 
 // Times that include the first and the last for which the sensor reported.
 fn outer_times(sensor: Screened) -> List<Int> {
+  claim if sensor.interval is not none {
+    every reading in sensor.readings {
+      result.any(time => time <= reading.time) and result.any(time => time > reading.time)
+    }
+  }
+
   interval = sensor.interval else return []
   var times = List<Int>()
   for fault in sensor.faults { times += [fault.start, fault.end] }
