@@ -1,4 +1,6 @@
 // Rejects what a sensor says while it's stuck.
+part proofs/screening
+
 import ./clock { hour, minute }
 import ./road { Position }
 import ./sensors { Reading, Sensor, in_time_order }
@@ -38,7 +40,69 @@ pub spec fn Screened.is_working(self, time: Int) -> Bool {
   }
 }
 
-// Nothing is made up, and a reading is only dropped for a fault that's reported.
+// The readings that can show the symptom. A blank says nothing about a stuck speed.
+spec fn Symptom.evidence(self, readings: [Reading]) -> [Reading] {
+  if self is :stuck_speed {
+    readings.filter(reading => reading.speed is not none)
+  } else {
+    readings
+  }
+}
+
+spec fn Symptom.is_in_both(self, a: Reading, b: Reading) -> Bool {
+  match self {
+    :silent => a.count == 0 and b.count == 0
+    :frozen => a.speed == b.speed and a.count == b.count
+    :stuck_speed => a.speed == b.speed
+    :stuck_count => a.count == b.count
+  }
+}
+
+spec fn Symptom.persists(self, readings: [Reading], first: Int, last: Int) -> Bool {
+  0 <= first <= last < readings.size
+    and every i in first..=last { @is_in_both(readings[first], readings[i]) }
+}
+
+// NOTES.md's rule for when the readings `first..=last` show that a sensor is stuck.
+spec fn Symptom.is_shown(self, readings: [Reading], first: Int, last: Int, interval: Int) -> Bool {
+  if not @persists(readings, first, last) { return false }
+  seconds = readings[last].time + interval - readings[first].time
+  match self {
+    :silent | :frozen => seconds >= 15 * 60 and last + 1 - first >= 4
+    :stuck_speed | :stuck_count => seconds >= 30 * 60 and last + 1 - first >= 12
+  }
+}
+
+// Each run of readings that shows the symptom is inside one of the faults.
+spec fn Symptom.is_always_found(self, readings: [Reading], interval: Int, faults: [Fault]) -> Bool {
+  seen = @evidence(readings)
+  every last in 0..seen.size {
+    every first in 0..=last {
+      if @is_shown(seen, first, last, interval) {
+        covers(faults, seen[first].time, seen[last].time + interval)
+      }
+    }
+  }
+}
+
+spec fn covers(faults: [Fault], start: Int, end: Int) -> Bool {
+  any fault in faults { fault.start <= start and end <= fault.end }
+}
+
+// The fault lasts just as long as some run of readings that shows its symptom.
+spec fn Fault.is_real(self, readings: [Reading], interval: Int) -> Bool {
+  seen = @symptom.evidence(readings)
+  any last in 0..seen.size {
+    any first in 0..=last {
+      @symptom.is_shown(seen, first, last, interval)
+        and @start == seen[first].time
+        and @end == seen[last].time + interval
+    }
+  }
+}
+
+// Nothing is made up, a reading is only dropped for a fault, and the faults are just the times when
+// the sensor was stuck.
 pub spec fn Screened.is_screened_from(self, sensor: Sensor) -> Bool {
   @name == sensor.name
     and @position == sensor.position
@@ -46,6 +110,16 @@ pub spec fn Screened.is_screened_from(self, sensor: Sensor) -> Bool {
     and every reading in sensor.readings {
       @readings.has(reading) or any fault in @faults { fault.start <= reading.time < fault.end }
     }
+    and if @interval is some(seconds) {
+      are_the_faults(@faults, sensor.readings, seconds)
+    } else {
+      @faults.size == 0
+    }
+}
+
+spec fn are_the_faults(faults: [Fault], readings: [Reading], interval: Int) -> Bool {
+  every symptom: Symptom { symptom.is_always_found(readings, interval, faults) }
+    and every fault in faults { fault.is_real(readings, interval) }
 }
 
 pub fn screen(sensor: Sensor) -> Screened {
@@ -81,30 +155,78 @@ fn usual_interval(readings: [Reading]) -> Interval? {
 }
 
 fn find_faults(readings: [Reading], interval: Interval) -> List<Fault> {
-  // A blank now and then doesn't show that a stuck speed has come loose.
-  with_speeds = readings.filter(reading => reading.speed is not none)
+  proved require in_time_order(readings)
+  claim are_the_faults(result, readings, interval)
 
   var faults = List<Fault>()
-  for symptom in Symptom.all {
-    runs = match symptom {
-      :silent => readings.split_where(reading => reading.count > 0)
-      :frozen => readings.chunks_by(reading => (reading.speed, reading.count))
-      :stuck_speed => with_speeds.chunks_by(reading => reading.speed)
-      :stuck_count => readings.chunks_by(reading => reading.count)
+  for index, symptom in Symptom.all {
+    invariant every fault in faults { fault.is_real(readings, interval) }
+    invariant every done in Symptom.all[..index] {
+      done.is_always_found(readings, interval, faults)
     }
 
-    for run in runs {
-      if run.size < symptom.min_readings { continue }
-      start = run[0].time
-      end = run[run.size - 1].time + interval
-      if end - start < symptom.min_seconds { continue }
-
-      // A frozen sensor also has a stuck speed and a stuck count, but it's one fault.
-      if not faults.any(known => known.start <= start and end <= known.end) {
-        faults.push(Fault { symptom, start, end })
-      }
-    }
+    add_new(edit faults, symptom.faults_in(readings, interval))
   }
 
   faults.sorted_by(fault => fault.start)
+}
+
+// A frozen sensor also has a stuck speed and a stuck count, but it's one fault.
+fn add_new(edit faults: List<Fault>, found: [Fault]) {
+  claim every fault in faults { (old faults).has(fault) or found.has(fault) }
+  claim every fault in old faults { faults.has(fault) }
+  claim every fault in found { covers(faults, fault.start, fault.end) }
+
+  for fault in found {
+    if not faults.any(known => known.start <= fault.start and fault.end <= known.end) {
+      faults.push(fault)
+    }
+  }
+}
+
+fn Symptom.faults_in(self, readings: [Reading], interval: Interval) -> List<Fault> {
+  proved require in_time_order(readings)
+  claim @is_always_found(readings, interval, result)
+  claim every fault in result { fault.is_real(readings, interval) }
+
+  // A blank now and then doesn't show that a stuck speed has come loose.
+  seen: [Reading] = if self is :stuck_speed {
+    readings.filter(reading => reading.speed is not none)
+  } else {
+    readings
+  }
+
+  prove seen == @evidence(readings) and in_time_order(seen)
+
+  var faults = List<Fault>()
+  runs = @runs_in(seen)
+  for index, run in runs {
+    invariant every fault in faults { fault.is_real(readings, interval) }
+    invariant every done in runs[..index] {
+      if done.size >= @min_readings
+          and done[done.size - 1].time + interval - done[0].time >= @min_seconds {
+        covers(faults, done[0].time, done[done.size - 1].time + interval)
+      }
+    }
+
+    if run.size < @min_readings { continue }
+    start = run[0].time
+    end = run[run.size - 1].time + interval
+    if end - start >= @min_seconds { faults.push(Fault { symptom: self, start, end }) }
+  }
+
+  faults
+}
+
+fn Symptom.runs_in(self, readings: [Reading]) -> List<[Reading]> {
+  claim @has_only_runs(readings, result)
+  claim @has_every_run(readings, result)
+
+  proof runs_are_right(self, readings)
+  match self {
+    :silent => readings.split_where(reading => reading.count > 0)
+    :frozen => readings.chunks_by(reading => (reading.speed, reading.count))
+    :stuck_speed => readings.chunks_by(reading => reading.speed)
+    :stuck_count => readings.chunks_by(reading => reading.count)
+  }
 }
