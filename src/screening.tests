@@ -1,3 +1,4 @@
+import random
 import ./sensors { Count, Speed }
 
 // A sensor that works for 200 readings, except that `size` of them, from the 10th, are `broken`.
@@ -57,3 +58,96 @@ expect interval_of([0, 120, 180]) == 60
 expect interval_of([0, 2 * hour]) is none
 expect interval_of([0]) is none
 expect interval_of([]) is none
+
+test "lost rows don't hide a frozen sensor" {
+  readings = [0, 1, 2, 14].map(at => Reading { time: at * minute, speed: 120, count: 9 })
+  expect screen(Sensor { name: "A", position: 0, readings }).faults
+    == [Fault { symptom: :frozen, start: 0, end: 15 * minute }]
+}
+
+type Behavior = healthy | dead | same_both | same_speed | same_count
+
+// Spells that end close to the rule's limits, with lost rows, blanks and a clock that wanders.
+fn drawn_history(seed: u64) -> List<Reading> {
+  var rng = random.new(seed), readings = List<Reading>(), slot = 0
+  interval = [20, 47, 60, 150, 300, 900, 3600, 3601][rng.below(8)]
+  for _ in 0..4 {
+    behavior = Behavior.all[rng.below(5)]
+    size = [4, 12, 900 / interval, 1800 / interval][rng.below(4)] + rng.below(4) - 1
+    (loses, blanks, wanders) = (rng.below(3) == 0, rng.below(3) == 0, rng.below(5) == 0)
+    for _ in 0..size {
+      slot += 1
+      if loses and rng.below(3) == 0 { continue }
+      time = slot * interval + if wanders { rng.below(3) - 1 } else { 0 }
+      var reading = Reading {
+        time,
+        speed: if behavior is :same_both | :same_speed { 120 } else { 120 + rng.below(4) },
+        count: if behavior is :same_both | :same_count { 1 } else { 1 + rng.below(4) },
+      }
+
+      is_blank = blanks and rng.below(6) == 0
+      if behavior is :dead or is_blank { reading.speed = none }
+      if behavior is :dead or (is_blank and rng.below(2) == 0) { reading.count = 0 }
+      readings.push(reading)
+    }
+  }
+
+  readings
+}
+
+fn plain_interval(readings: [Reading]) -> Int? {
+  var gaps = List<Int>()
+  for i in 1..readings.size { gaps.push(readings[i].time - readings[i - 1].time) }
+  commonest = try gaps.min_by(gap => (-gaps.count(other => other == gap), gap))
+  if commonest <= 3600 { commonest } else { none }
+}
+
+// Tries NOTES.md's rule on every stretch of readings, and returns the times of those that are
+// stuck.
+fn plain_stuck_times(readings: [Reading], interval: Int) -> List<(Int, Int)> {
+  var times = List<(Int, Int)>()
+  for index, first in readings {
+    var same_count = true, same_both = true, speeds = List<Speed>()
+    for others, last in readings[index..] {
+      same_count = same_count and last.count == first.count
+      same_both = same_both and same_count and last.speed == first.speed
+      if last.speed is some(speed) { speeds.push(speed) }
+      same_speed = last.speed is not none and speeds.all(speed => first.speed == speed)
+
+      seconds = last.time + interval - first.time
+      is_dead_or_frozen = ((same_count and first.count == 0) or same_both) and others + 1 >= 4
+      repeats_one = (same_count and others + 1 >= 12) or (same_speed and speeds.size >= 12)
+      if (is_dead_or_frozen and seconds >= 900) or (repeats_one and seconds >= 1800) {
+        times.push((first.time, last.time + interval))
+      }
+    }
+  }
+
+  times
+}
+
+test "screening drops just what a plain search finds stuck" (seed: u64) {
+  readings = drawn_history(seed)
+  sensor = screen(Sensor { name: "A", position: 0, readings })
+  expect sensor.interval.map(seconds => Int(seconds)) == plain_interval(readings)
+
+  stuck: List<(Int, Int)> =
+    plain_interval(readings).map(seconds => plain_stuck_times(readings, seconds)) else []
+  expect sensor.readings
+    == readings.filter(reading => not stuck.any(((start, end)) => start <= reading.time < end))
+  expect sensor.faults.all(fault => stuck.has((fault.start, fault.end)))
+
+  // Each fault is reported once, in order of time.
+  expect sensor.faults.map(fault => fault.start).is_sorted()
+  expect Set.of(sensor.faults.map(fault => (fault.start, fault.end))).size == sensor.faults.size
+}
+
+test "the drawn histories have every symptom, and some have none" {
+  found = List.filled_by(100, seed => {
+    screen(Sensor { name: "A", position: 0, readings: drawn_history(u64(seed)) }).symptoms()
+  })
+
+  symptom = each(Symptom.all)
+  expect found.count(symptoms => symptoms.has(symptom)) >= 5
+  expect found.count(symptoms => symptoms.is_empty()) >= 5
+}
