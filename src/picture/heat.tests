@@ -1,16 +1,6 @@
 import ../grid { Cell }
 import ../helpers { usual }
-
-fn cells_in(path: Str) -> List<Cell> {
-  var cells = List<Cell>()
-  for rectangle in path.split('M').list()[1..] {
-    [column, row, size, ..] = rectangle.split_in(ascii_set(" hv")).filter_map(word => word.to_int())
-      else panic("that's not a rectangle")
-    for step in 0..size { cells.push(Cell { column: column + step, row }) }
-  }
-
-  cells
-}
+import ./viewer { cells_in }
 
 table expected_shade(mark: helpers.Mark) -> Int? {
   :jammed  => 2

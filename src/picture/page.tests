@@ -1,15 +1,17 @@
+import ../grid { Cell }
 import ../helpers { usual }
+import ../roads
 import ../sample
 import ../sensors { Reading, Sensor, Speed }
 import ../study { Settings }
+import ./viewer
 
 // Checks the journeys as they're drawn, and returns how many lines there were.
 fn check_journeys(picture: Str) -> Int {
   paths = picture.cut_text("id='legend'").0.split('<').filter(tag => tag.contains("class='journey"))
   for tag in paths {
     path = tag.split('\'').get(3) else panic("a path has data")
-    numbers = path.split_in(ascii_set("ML ")).filter_map(word => word.to_float())
-    points = numbers.chunks(2).map(pair => (pair[0], pair[1]))
+    points = viewer.points_in(path)
     for i in 1..points.size {
       expect plot.left <= points[i - 1].0 <= points[i].0 <= plot.right
       expect plot.bottom >= points[i - 1].1 >= points[i].1 >= plot.top
@@ -19,9 +21,37 @@ fn check_journeys(picture: Str) -> Int {
   paths.size
 }
 
+// Checks the hatching and the marks for causes, by where they are on the page.
+fn check_causes(picture: Str, found: Study) {
+  hatching = viewer.hatching_in(picture)
+  var unknown = Set<Cell>()
+  for column, snapshot in found.field.columns {
+    for row, traffic in snapshot.rows {
+      if traffic is none { unknown.add(Cell { column, row }) }
+    }
+  }
+
+  expect hatching.cells == unknown
+
+  drawn = viewer.jams_in(picture)
+  expect drawn.map(jam => jam.cause.map(tip => hatching.cell_under(tip)))
+    == found.jams.map(jam => jam.cause.site()?.cell)
+  for index, jam in drawn {
+    tip = jam.cause else continue
+    expect jam.surrounds(tip) and not hatching.cells.has(hatching.cell_under(tip))
+    if index < listed_jams {
+      expect viewer.badge_in(picture, index + 1) is some((x, y))
+        and x == tip.0
+        and y.is_near(tip.1, 28.0)
+    }
+  }
+}
+
 test "the sample's picture has its jams, their causes and journeys that go forward" {
   readings = sensors.parse(sample.readings_csv(), :increasing)
-  picture = svg(study.analyze(readings, [], Settings { thresholds: usual, reach: 1000 }), "Sample")
+  found = study.analyze(readings, [], Settings { thresholds: usual, reach: 1000 })
+  picture = svg(found, "Sample")
+  check_causes(picture, found)
   expect check_journeys(picture) >= 15 + 4
 
   (map, ranking) = picture.cut_text("id='ranking'")
@@ -64,6 +94,52 @@ test "any readings can be drawn and reported" (road: Map<Post, (Period, [Spell; 
     return
   }
 
-  expect check_journeys(svg(found, "")) >= min(found.jams.size, listed_jams)
+  picture = svg(found, "")
+  check_causes(picture, found)
+  expect check_journeys(picture) >= min(found.jams.size, listed_jams)
   expect report.text(found, "").count("Worst crossing") == found.jams.size
+}
+
+fn study_of(readings: [Sensor]) -> Study {
+  study.analyze(readings, [], Settings { thresholds: usual, reach: 600 })
+}
+
+fn drawn_study(seed: u64) -> Study { study_of(roads.draw(seed).map(station => station.sensor())) }
+
+test "a cause is marked inside its jam, and never on hatching" (seed: u64) {
+  found = drawn_study(seed)
+  check_causes(svg(found, ""), found)
+}
+
+test "the drawn roads have every kind of cause" {
+  causes = List
+    .filled_by(40, seed => drawn_study(u64(seed)))
+    .flat_map(found => found.jams.map(jam => jam.cause))
+  expect causes.any(cause => cause is :bottleneck(_)) and causes.any(cause => cause is :hidden(_))
+  expect causes.any(cause => cause is :passing_wave(_)) and causes.has(:began_unseen)
+}
+
+test "hatching and causes keep their places on a map of more than a day" {
+  // The queue is on the second day, after a night with no readings.
+  readings = [0, 400].map(position => Sensor {
+    name: "S{position}",
+    position,
+    readings: List.filled_by(30, i => Reading {
+      time: 60 * i + if i < 10 { 0 } else { 86_400 },
+      speed: i % 2 + if position == 0 and i >= 10 { 120 } else { 750 },
+      count: 50 + i % 2,
+    }),
+  })
+
+  found = study_of(readings)
+  expect found.jams.map(jam => jam.cause is :bottleneck(_)) == [true]
+  check_causes(svg(found, ""), found)
+}
+
+test "the speed that a sensor froze at makes no difference to the picture" (seed: u64) {
+  pictures = [30, 1400].map(speed => {
+    svg(study_of(roads.draw(seed).map(station => station.sensor(speed))), "")
+  })
+
+  expect pictures[0] == pictures[1]
 }
