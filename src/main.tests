@@ -1,5 +1,8 @@
 // These tests run the real main on a simulated machine.
 import server/scenarios { CommandResult, read_file, run_command, write_file }
+import ./grid { Cell }
+import ./picture/viewer
+import ./roads { Station }
 
 const quiet_road = """
   sensor,km,time,speed,count
@@ -112,5 +115,94 @@ test "a picture is printed or saved, with its names escaped" with scenarios {
     expect run_command("draw quiet.csv --interchanges names.csv -o map.svg") == CommandResult {}
     expect read_file("map.svg") == svg
     expect run_command("draw quiet.csv -o missing/map.svg").exit_code == 3
+  })
+}
+
+// Traffic enters the road at K10, whichever way the posts run.
+fn csv_of(stations: [Station], direction: Direction) -> Text {
+  var text = "sensor,km,time,speed,count\n"
+  for station in stations {
+    post = 10_000 + if direction is :increasing { station.position } else { -station.position }
+    sensor = station.sensor()
+    for reading in sensor.readings {
+      time = "2027-01-08 07:{(reading.time / 60).zero_pad(2)}"
+      speed = reading.speed.map(tenths => "{tenths / 10}.{tenths % 10}") else ""
+      text.add("{sensor.name},{F64(post) / 1000.0},{time},{speed},{reading.count}\n")
+    }
+  }
+
+  text
+}
+
+// Works out the hatching from the outages that were planted, and not from the readings.
+fn cells_beyond(reach: Int, stations: [Station]) -> Set<Cell> {
+  var cells = Set<Cell>()
+  for column in 0..2 * roads.minutes {
+    recent = [column / 2 - 1, column / 2, column / 2 + 1].filter(at => 0 <= at < roads.minutes)
+    working = stations.filter(station => recent.any(minute => not station.is_out(minute)))
+    for row in 0..=stations[stations.size - 1].position / 100 {
+      if working.all(station => (station.position - (100 * row + 50)).abs() > reach) {
+        cells.add(Cell { column, row })
+      }
+    }
+  }
+
+  cells
+}
+
+test "--reach decides what's hatched, in either direction" (seed: u64, direction: Direction)
+    with scenarios {
+  stations = roads.draw(seed)
+  with_tool(() => {
+    write_file("road.csv", csv_of(stations, direction))
+    for (option, reach) in [
+      ("", 1000),
+      (" --reach 100", 100),
+      (" --reach 449", 449),
+      (" --reach 1500", 1500),
+    ] {
+      picture = run_command("draw road.csv --direction {direction.name}{option}").stdout
+      expect viewer.hatching_in(picture).cells == cells_beyond(reach, stations)
+      expect picture.contains("No working sensor in {reach} m")
+    }
+  })
+}
+
+// The queue's head is in a gap of 2.4 km, whose middle is beyond the usual reach.
+fn wide_gap() -> List<Station> {
+  [0, 500, 2900].map(position => Station {
+    position,
+    outage: :lost,
+    out: (0, 0),
+    queued: if position == 500 { (5, 35) } else { (0, 0) },
+  })
+}
+
+test "a bottleneck in a wide gap is only blamed once --reach covers all of it" with scenarios {
+  with_tool(() => {
+    write_file("road.csv", csv_of(wide_gap(), :increasing))
+    write_file("names.csv", "name,km\nMerge,11\n")
+    command = "report road.csv --interchanges names.csv"
+    expect run_command(command).stdout.contains("1. Cause not seen: ")
+    expect run_command("{command} --reach 1149").stdout.contains("1. Cause not seen: ")
+    expect run_command("{command} --reach 1150").stdout.contains("1. Merge: ")
+    expect run_command("{command} --reach 99").exit_code == 2
+  })
+}
+
+test "--direction decides which end of a queue is its head" with scenarios {
+  with_tool(() => {
+    write_file("road.csv", csv_of(wide_gap(), :decreasing))
+    write_file("names.csv", "name,km\nLower,9\nHigher,9.8\n")
+    command = "report road.csv --interchanges names.csv --reach 1200"
+    downward = run_command("{command} --direction decreasing").stdout
+    expect downward.contains("K10+000 to K7+000") and downward.contains("1. Lower: ")
+    expect downward.contains("between S500 and S2900")
+
+    upward = run_command("{command} --direction increasing").stdout
+    expect upward.contains("K7+100 to K10+100") and upward.contains("1. Higher: ")
+    expect upward.contains("between S500 and S0")
+    expect run_command(command).stdout == upward
+    expect run_command("{command} --direction north").exit_code == 2
   })
 }

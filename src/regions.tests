@@ -1,4 +1,5 @@
 import ./helpers { sketch, usual }
+import ./traffic { Traffic }
 
 test "regions join along sides, and not at corners or across hatching" {
   field = sketch([
@@ -52,4 +53,19 @@ test "regions match a plain flood fill" (patch: helpers.Patch) {
 
   for seed in slow { expected.push_unique(flooded(slow, seed)) }
   expect slow_regions(helpers.field_of(patch), usual).map(region => region.cells) == expected
+}
+
+test "a cell's delay is its vehicles times the time that each loses" (
+  speed: Speed,
+  free: Speed,
+  flow: u16,
+) {
+  var field = sketch(["#"])
+  field.columns[0].rows[0] = Traffic { speed: min(speed, free), flow }
+  seconds = [min(speed, free), free].map(tenths => 360.0 / max(F64(tenths) / 10.0, 1.0))
+  vehicles = F64(flow) / 120.0
+
+  // Each vehicle's time is kept to a millisecond, and the cell's total to the nearest second.
+  delay = delay_in(field, Thresholds { slow: free, free }, Cell { column: 0, row: 0 })
+  expect F64(delay).is_near(vehicles * (seconds[0] - seconds[1]), 0.5 + 0.001 * vehicles)
 }

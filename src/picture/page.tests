@@ -143,3 +143,31 @@ test "the speed that a sensor froze at makes no difference to the picture" (seed
 
   expect pictures[0] == pictures[1]
 }
+
+test "the report and the picture list the jams from the most delay to the least" {
+  // Six queues, half an hour apart, whose delay grows with how many minutes they last.
+  lengths = [12, 8, 18, 10, 16, 14]
+  readings = List.filled_by(180, i => Reading {
+    time: 60 * i,
+    speed: i % 2 + if 5 <= i % 30 < 5 + lengths[i / 30] { 120 } else { 750 },
+    count: 50 + i % 2,
+  })
+
+  found = study_of([0, 900].map(position => Sensor { name: "S{position}", position, readings }))
+  expect found.jams.map(jam => lengths[jam.region.first_column() / 60]) == [18, 16, 14, 12, 10, 8]
+
+  hours = found.jams.map(jam => (F64(jam.region.delay) / 3600.0).round())
+  expect report.text(found, "")
+      .lines()
+      .filter(line => line.contains("Cause not seen"))
+      .map(line => Text(line))
+    == List.filled_by(6, i => "{i + 1}. Cause not seen: {hours[i]} vehicle-hours")
+
+  ranking = viewer.between(svg(found, ""), "id='ranking'", "id='legend'")
+  parts = ranking.split_text("class='badge'")
+  expect parts.size == 1 + 5 and parts[0].contains("including 1 not listed here")
+  for rank in 1..=5 {
+    expect parts[rank].contains(">{rank}<")
+      and parts[rank].contains(">{hours[rank - 1]} vehicle-hours<")
+  }
+}
