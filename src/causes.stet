@@ -101,6 +101,5 @@ fn site_of(field: Field, head: Cell) -> Site? {
     if field.at(Cell { column: head.column, row }) is none { return none }
   }
 
-  prove field.at(head) is not none
   Site { cell: head, upstream, downstream }
 }

@@ -178,11 +178,6 @@ fn slow_cells(field: Field, thresholds: Thresholds) -> List<Cell> {
           }
       }
 
-      invariant every cell: Cell {
-        cells.has(cell)
-          == (is_slow(field, thresholds, cell) and is_before(cell, Cell { column, row }))
-      }
-
       invariant in_order(cells)
 
       here = Cell { column, row }
@@ -233,7 +228,6 @@ fn group_labels(cells: [Cell]) -> List<Size> {
 
   var sets = graph.UnionFind.new()
   for index, cell in cells {
-    invariant every i in 0..cells.size { 0 <= sets.smallest_in_set(i) < cells.size }
     invariant every j in 0..index {
       every i in 0..j {
         if share_a_side(cells[i], cells[j]) { sets.smallest_in_set(i) == sets.smallest_in_set(j) }

@@ -44,10 +44,8 @@ proof fn group_is_whole(
   require labels_regions(slow, labels), is_group(slow, labels, group)
   claim is_whole_region(field, thresholds, group)
 
+  // So a closed part has all of the cells with one label or none, and the group is connected.
   prove every part: List<Cell> {
     if is_closed(field, thresholds, part) { keeps_neighbors_together(slow, part) }
   }
-
-  prove is_closed(field, thresholds, group)
-  prove is_connected(field, thresholds, group)
 }

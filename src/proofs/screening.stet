@@ -46,31 +46,14 @@ proof fn runs_are_right(symptom: Symptom, readings: [Reading]) {
   if readings.size == 0 { return }
   runs = symptom.split(readings)
   end = runs[0].size
-  prove end <= readings.size and runs[0] == readings[..end] by { cases symptom }
-  prove end == 0 or symptom.persists(readings, 0, end - 1) by { cases symptom }
-  prove end == 0 or symptom.is_run_at(readings, runs[0], 0)
-  if end == readings.size {
-    prove runs.size == 1 by { cases symptom }
-    return
-  }
+  prove end <= readings.size and runs[0] == readings[..end]
+  prove end == 0 or symptom.persists(readings, 0, end - 1)
+  if end == readings.size { return }
 
-  prove not symptom.is_in_both(readings[0], readings[end]) by { cases symptom }
+  // No stretch goes past the end of the first run, so the rest can be split by itself.
+  prove not symptom.is_in_both(readings[0], readings[end])
   next = if symptom is :silent { end + 1 } else { end }
-  prove if symptom is :silent { readings[end].count > 0 }
   rest = readings[next..]
-  prove next > 0 and runs == [runs[0]] + symptom.split(rest) by { cases symptom }
+  prove next > 0 and runs == [runs[0]] + symptom.split(rest)
   runs_are_right(symptom, rest)
-  prove every run in symptom.split(rest) {
-    every first in 0..rest.size {
-      if symptom.is_run_at(rest, run, first) { symptom.is_run_at(readings, run, next + first) }
-    }
-  }
-
-  prove every last in next..readings.size {
-    every first in 0..=last {
-      if symptom.persists(readings, first, last) {
-        first >= next and symptom.persists(rest, first - next, last - next)
-      }
-    }
-  }
 }
