@@ -20,6 +20,9 @@ pub type Cause =
 
 // The place that's blamed, if any is.
 pub fn Cause.site(self) -> Site? {
+  // The claims on blame go through here, so they'd miss a site that this left out.
+  claim if self is :bottleneck(site) | :passing_wave(site) { result == site }
+
   match self {
     :bottleneck(site) | :passing_wave(site) => site
     :hidden(_) | :began_unseen => none
