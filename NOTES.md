@@ -23,10 +23,13 @@
   posts, and two sensors at one post are refused.
 - A row with no count, a count outside 0 to 30,000, or vehicles at a speed outside 0 to 250 km/h is
   left out and reported.
-- A sensor's interval is the commonest gap between its readings. If it has only one reading, or that
-  gap is over an hour, it's reported and not used.
+- A sensor's interval is the commonest gap between its readings, or the shortest of those that tie.
+  If it has only one reading, or that gap is over an hour, it's reported and not used.
 - A sensor is stuck if it counts nothing, or repeats both its speed and its count, for 15 minutes
-  and 4 readings, or repeats either one for 30 minutes and 12 readings.
+  and 4 readings, or repeats either one for 30 minutes and 12 readings. The time runs from the start
+  of the first to the end of the last, including any lost rows. A reading with no speed doesn't end
+  a run of one speed, or count toward it, but it does end a run where a speed and a count repeat.
+- A sensor is working from a minute before a kept reading that has a speed until a minute after it.
 - Slow cells are connected if they share a side, so hatching cuts a jam in two. A region that lasts
   under 5 minutes isn't a jam, and its delay isn't counted.
 - For delay, a speed below 1 km/h counts as 1 km/h.
