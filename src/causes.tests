@@ -44,3 +44,11 @@ test "a wave that crosses a wide gap isn't standing in it" {
 
   expect cause_in(field.fill(sensors, area, 2000)) == :began_unseen
 }
+
+test "a bottleneck is beyond the last slow sensor, even if that's only just slow" {
+  sensors = [(0, 80), (1000, 20), (2000, 38), (2600, 80)].map(
+    ((position, speed)) => sensor(position, 60, _ => speed)
+  )
+  expect cause_in(field.fill(sensors, area, 1000))
+    is :bottleneck(Site { upstream: 2000, downstream: 2600, .. })
+}
