@@ -29,12 +29,13 @@ pub fn Cause.site(self) -> Site? {
   }
 }
 
-// The site's cell is between two sensors that are working at that time, and neither it nor any of
-// the road between them is hatched then.
+// The site's cell is between two sensors that are working at that time, with no other between them,
+// and neither it nor any of the road between them is hatched then.
 pub spec fn is_in_sight(field: Field, site: Site) -> Bool {
   field.columns.get(site.cell.column) is some(snapshot)
     and snapshot.working.has(site.upstream)
     and snapshot.working.has(site.downstream)
+    and every position in snapshot.working { not (site.upstream < position < site.downstream) }
     and site.upstream <= field.grid.exact_middle_position(site.cell.row)
     and field.grid.exact_middle_position(site.cell.row + 1) <= site.downstream
     and field.at(site.cell) is not none

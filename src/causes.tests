@@ -1,3 +1,4 @@
+import random
 import ./helpers { only_jam, sensor, sketch }
 
 fn cause_in(map: Field) -> Cause { find(map, only_jam(map)) }
@@ -51,4 +52,23 @@ test "a bottleneck is beyond the last slow sensor, even if that's only just slow
   )
   expect cause_in(field.fill(sensors, area, 1000))
     is :bottleneck(Site { upstream: 2000, downstream: 2600, .. })
+}
+
+test "a standing queue is traced to the gap where traffic stops being slow" (seed: u64) {
+  var rng = random.new(seed), posts: List<Position> = [rng.below(100)]
+  for i in 0..4 { posts.push(posts[i] + 100 + rng.below(850)) }
+  last_slow = rng.below(4)
+  sensors = List.filled_by(posts.size, i => {
+    margin = 1 + rng.below([2, 35][rng.below(2)])
+    sensor(posts[i], 10, _ => if i <= last_slow { 40 - margin } else { 40 + margin })
+  })
+
+  // The queue runs back past another sensor, so that it always fills a cell.
+  map = field.fill(
+    [sensor(-300, 10, _ => 10)] + sensors,
+    grid.Grid { start: 0, origin: -300, columns: 20, rows: 44 },
+    1000,
+  )
+  expect cause_in(map).site().map(site => (site.upstream, site.downstream))
+    == (posts[last_slow], posts[last_slow + 1])
 }
