@@ -2,15 +2,19 @@
 // while the tail grows. So the cause is between the two sensors where the head stood longest.
 import ./clock { minute }
 import ./field { Field, jam_wave_kmh }
-import ./grid { Cell, cell_meters, cell_seconds }
+import ./grid { Cell, Grid, cell_meters, cell_seconds }
 import ./regions { Region }
 import ./road { Position }
+import ./sensors { Speed }
 
 const min_standing_seconds = 5 * minute
 
-// A cell of the jam's head, and the working sensors on each side of it at that time. The sensors
-// are what's known, and the cell is only an estimate between them.
+// A cell of the jam's head, and the working sensors that the jam ends between at that time. The
+// sensors are what's known, and the cell is only an estimate.
 pub data Site { cell: Cell, upstream: Position, downstream: Position }
+
+// The middle of a jam's last cell can fall just short of its last sensor.
+pub fn Site.estimate(self, grid: Grid) -> Int { max(grid.middle_position(@cell.row), @upstream) }
 
 pub type Cause =
   | bottleneck(Site)
@@ -29,15 +33,17 @@ pub fn Cause.site(self) -> Site? {
   }
 }
 
-// The site's cell is between two sensors that are working at that time, with no other between them,
-// and neither it nor any of the road between them is hatched then.
+// The site's sensors are working at that time, with no other between them. Their gap overlaps the
+// road from the middle of its cell to that of the next, and neither the cell nor the gap is
+// hatched.
 pub spec fn is_in_sight(field: Field, site: Site) -> Bool {
   field.columns.get(site.cell.column) is some(snapshot)
-    and snapshot.working.has(site.upstream)
-    and snapshot.working.has(site.downstream)
-    and every position in snapshot.working { not (site.upstream < position < site.downstream) }
-    and site.upstream <= field.grid.exact_middle_position(site.cell.row)
-    and field.grid.exact_middle_position(site.cell.row + 1) <= site.downstream
+    and snapshot.has_sensor_at(site.upstream)
+    and snapshot.has_sensor_at(site.downstream)
+    and site.upstream < site.downstream
+    and every spot in snapshot.working { not (site.upstream < spot.position < site.downstream) }
+    and site.upstream < field.grid.exact_middle_position(site.cell.row + 1)
+    and field.grid.exact_middle_position(site.cell.row) < site.downstream
     and field.at(site.cell) is not none
     and every cell: Cell {
       begins = field.grid.origin + cell.row * cell_meters
@@ -46,16 +52,16 @@ pub spec fn is_in_sight(field: Field, site: Site) -> Bool {
     }
 }
 
-pub fn find(field: Field, jam: Region) -> Cause {
+pub fn find(field: Field, slow: Speed, jam: Region) -> Cause {
   claim if result.site() is some(site) { jam.cells.has(site.cell) and is_in_sight(field, site) }
 
   heads = jam.heads()
-  if standing_head(field, heads) is some(head) {
-    return if site_of(field, head) is some(site) { :bottleneck(site) } else { :hidden(head) }
+  if standing_head(field, slow, heads) is some(head) {
+    return if site_of(field, slow, head) is some(site) { :bottleneck(site) } else { :hidden(head) }
   }
 
   was_in_sight = field.at(heads[0].moved(-1, 0)) is not none
-  if was_in_sight and site_of(field, heads[0]) is some(site) {
+  if was_in_sight and site_of(field, slow, heads[0]) is some(site) {
     :passing_wave(site)
   } else {
     :began_unseen
@@ -63,10 +69,10 @@ pub fn find(field: Field, jam: Region) -> Cause {
 }
 
 // A typical one of the heads in the gap where they stood longest.
-fn standing_head(field: Field, heads: [Cell]) -> Cell? {
+fn standing_head(field: Field, slow: Speed, heads: [Cell]) -> Cell? {
   claim if result is some(head) { heads.has(head) }
 
-  by_gap = heads.group_by(head => sensors_around(field, head)).values()
+  by_gap = heads.group_by(head => sensors_around(field, slow, head)).values()
   longest = try by_gap.max_by(group => standing_seconds(group))
   if standing_seconds(longest) < min_standing_seconds { return none }
 
@@ -82,21 +88,26 @@ fn standing_seconds(heads: [Cell]) -> Int {
   heads.size * cell_seconds - field.wave_seconds(-meters, jam_wave_kmh)
 }
 
-// The nearest working sensors that enclose both the head and the cell ahead of it.
-fn sensors_around(field: Field, head: Cell) -> (Position?, Position?) {
+// The jam ends between the middles of its head and of the cell ahead. If there's a sensor in that
+// stretch, its own speed says which side of it.
+fn sensors_around(field: Field, slow: Speed, head: Cell) -> (Position?, Position?) {
   working = field.columns[head.column].working
-  upstream = working.last_where(position => position <= field.grid.middle_position(head.row))
-  downstream = working.first_where(position => position >= field.grid.middle_position(head.row + 1))
-  (upstream, downstream)
+  inside = field.grid.middle_position(head.row)
+  outside = field.grid.middle_position(head.row + 1)
+  queued = working.last_where(spot => inside < spot.position < outside and spot.speed < slow)
+  front: Int = queued?.position else inside
+
+  positions = working.map(spot => spot.position)
+  (positions.filter(each => each <= front).max(), positions.filter(each => each > front).min())
 }
 
 // Speeds between two sensors are interpolated, so the real head could be anywhere between them.
 // If any of that road is hatched, nothing is blamed, even though the jam seems to end before it.
-fn site_of(field: Field, head: Cell) -> Site? {
+fn site_of(field: Field, slow: Speed, head: Cell) -> Site? {
   claim if result is some(site) { site.cell == head and is_in_sight(field, site) }
 
-  (some(upstream), some(downstream)) = sensors_around(field, head) else return none
-  first_row = field.grid.row_at(upstream)
+  (some(upstream), some(downstream)) = sensors_around(field, slow, head) else return none
+  first_row = min(field.grid.row_at(upstream), head.row)
   for row in first_row..field.grid.row_at(downstream) + 1 {
     invariant every cell: Cell {
       if cell.column == head.column and first_row <= cell.row < row { field.at(cell) is not none }

@@ -1,7 +1,7 @@
 import random
-import ./helpers { only_jam, sensor, sketch }
+import ./helpers { only_jam, sensor, sketch, usual }
 
-fn cause_in(map: Field) -> Cause { find(map, only_jam(map)) }
+fn cause_in(map: Field) -> Cause { find(map, usual.slow, only_jam(map)) }
 
 test "the bottleneck is where the head stood, and not the farthest that it reached" {
   map = sketch([

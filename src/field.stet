@@ -9,7 +9,7 @@ import ./clock
 import ./grid { Cell, Grid }
 import ./road { Position }
 import ./screening { Screened }
-import ./sensors { kmh }
+import ./sensors { Speed, kmh }
 import ./traffic { Traffic }
 
 const free_wave_kmh = 70
@@ -19,10 +19,17 @@ pub const jam_wave_kmh = -15
 const crossover = 55 * kmh
 const crossover_width = 15 * kmh
 
+// What a working sensor measures at its own post, which is seldom the middle of a cell.
+pub data Spot { position: Position, speed: Speed }
+
 // The road during one column of the grid.
 pub data Snapshot {
-  working: List<Position>,  // where the working sensors are, in order
-  rows: List<Traffic?>,     // none where the map is hatched
+  working: List<Spot>,   // in order of position
+  rows: List<Traffic?>,  // none where the map is hatched
+}
+
+pub spec fn Snapshot.has_sensor_at(self, position: Int) -> Bool {
+  any spot in @working { spot.position == position }
 }
 
 pub data Field { grid: Grid, columns: List<Snapshot> }
@@ -66,13 +73,13 @@ pub spec fn Field.is_hatched_beyond(self, reach: Int, sensors: [Screened]) -> Bo
 // Each column lists the sensors that are working in the middle of it, and no others.
 pub spec fn Field.lists_working(self, sensors: [Screened]) -> Bool {
   every column, snapshot in @columns {
-    are_working(snapshot.working, sensors, @grid.exact_middle_time(column))
+    snapshot.lists_working(sensors, @grid.exact_middle_time(column))
   }
 }
 
-spec fn are_working(positions: [Position], sensors: [Screened], time: Int) -> Bool {
+spec fn Snapshot.lists_working(self, sensors: [Screened], time: Int) -> Bool {
   every position: Position {
-    positions.has(position) == has_working_sensor(sensors, time, position)
+    @has_sensor_at(position) == has_working_sensor(sensors, time, position)
   }
 }
 
@@ -99,14 +106,15 @@ fn snapshot(sensors: [Screened], grid: Grid, reach: Int, time: Int) -> Snapshot 
       == is_watched(sensors, reach, time, grid.exact_middle_position(row))
   }
 
-  claim are_working(result.working, sensors, time)
+  claim result.lists_working(sensors, time)
 
   anchors = anchors_at(sensors, time)
   rows = List.filled_by(
     grid.rows,
     row => estimate(sensors, anchors, reach, time, grid.middle_position(row)),
   )
-  Snapshot { working: anchors.map(anchor => anchor.position), rows }
+  working = anchors.map(anchor => Spot { position: anchor.position, speed: anchor.now.speed })
+  Snapshot { working, rows }
 }
 
 fn anchors_at(sensors: [Screened], time: Int) -> List<Anchor> {

@@ -52,7 +52,7 @@ test "just the cells that are too far from a working sensor are hatched" (outage
   for column in 0..24 {
     time = 30 * column + 15
     working = outages.filter(outage => not (60 * outage.start + 60 <= time < 60 * outage.end - 60))
-    expect field.columns[column].working
+    expect field.columns[column].working.map(spot => spot.position)
       == working.map(outage => Position(50 * outage.post)).sorted()
     for row in 0..40 {
       is_near = working.any(outage => (50 * outage.post - (100 * row + 50)).abs() <= 600)

@@ -1,6 +1,6 @@
 // Ways for tests to make their inputs.
 import ./clock { minute }
-import ./field { Field, Snapshot }
+import ./field { Field, Snapshot, Spot }
 import ./grid { Grid }
 import ./regions { Region, Thresholds }
 import ./traffic { Traffic }
@@ -48,9 +48,11 @@ pub fn sketch(lines: [Text]) -> Field {
 fn marked(columns: Int, rows: Int, mark: fn(Int, Int) -> Mark) -> Field {
   snapshots = List.filled_by(columns, column => {
     speeds = List.filled_by(rows, row => mark(column, row).speed_kmh)
-    var working = List<Position>()
+    var working = List<Spot>()
     for row, speed in speeds {
-      if speed is not none { working.push(100 * row + 50) }
+      if speed is some(given) {
+        working.push(Spot { position: 100 * row + 50, speed: given * kmh })
+      }
     }
 
     Snapshot {

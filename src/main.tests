@@ -206,3 +206,19 @@ test "--direction decides which end of a queue is its head" with scenarios {
     expect run_command("{command} --direction north").exit_code == 2
   })
 }
+
+test "the place that's reported is in the gap that's blamed" with scenarios {
+  var readings = "sensor,km,time,speed,count\n"
+  for minute in 0..10 {
+    for (sensor, speed) in [("A,1", 20), ("B,2", 38), ("C,2.6", 80)] {
+      readings.add("{sensor},2027-01-08 07:0{minute},{speed},50\n")
+    }
+  }
+
+  with_tool(() => {
+    write_file("road.csv", readings)
+    write_file("names.csv", "name,km\nIn the queue,1.95\nMerge,2.4\n")
+    text = run_command("report road.csv --interchanges names.csv").stdout
+    expect text.contains("1. Merge: ") and text.contains("near K2+000, between B and C")
+  })
+}

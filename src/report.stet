@@ -61,7 +61,7 @@ pub fn headline(study: Study, jam: Jam) -> Text {
 }
 
 fn place(study: Study, site: Site) -> Text {
-  study.interchange_at(site)?.name else post_of(study, site.cell)
+  study.interchange_at(site)?.name else road.post(site.estimate(study.field.grid))
 }
 
 fn post_of(study: Study, cell: Cell) -> Text {
@@ -92,7 +92,7 @@ fn whereabouts(study: Study, site: Site) -> Text {
       none
     }
   )
-  "near {post_of(study, site.cell)}, between {sensors.join(" and ")}"
+  "near {road.post(site.estimate(study.field.grid))}, between {sensors.join(" and ")}"
 }
 
 fn tail_lines(study: Study, tail: Tail) -> List<Text> {

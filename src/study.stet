@@ -9,7 +9,7 @@ import ./journeys { Journey }
 import ./regions { Region, Thresholds, is_lasting, is_whole_region }
 import ./road
 import ./screening { Screened }
-import ./sensors { Sensor, Speed, in_time_order }
+import ./sensors { Sensor, in_time_order }
 import ./tails { Tail }
 
 pub data Settings {
@@ -64,7 +64,7 @@ spec fn has_worst_first(jams: [Jam]) -> Bool {
   every rank in 1..jams.size { jams[rank - 1].region.delay >= jams[rank].region.delay }
 }
 
-// What's blamed is a cell of the jam, on unhatched road between two working sensors.
+// What's blamed is a cell of the jam, and the unhatched gap between two working sensors there.
 spec fn blames_only_what_was_seen(jam: Jam, speeds: Field, sensors: [Screened]) -> Bool {
   site = jam.cause.site() else return true
   time = speeds.grid.exact_middle_time(site.cell.column)
@@ -123,7 +123,7 @@ fn find_jams(speeds: Field, thresholds: Thresholds) -> List<Jam> {
   }
 
   ranked = regions.ranked_jams(speeds, thresholds)
-  jams = ranked.map(region => examine(speeds, thresholds.free, region))
+  jams = ranked.map(region => examine(speeds, thresholds, region))
   prove every cell: Cell {
     jams.sum(jam => regions.occurrences(cell, jam.region.cells))
       == ranked.sum(region => regions.occurrences(cell, region.cells))
@@ -132,14 +132,14 @@ fn find_jams(speeds: Field, thresholds: Thresholds) -> List<Jam> {
   jams
 }
 
-fn examine(speeds: Field, free: Speed, region: Region) -> Jam {
+fn examine(speeds: Field, thresholds: Thresholds, region: Region) -> Jam {
   claim identical(result.region, region)
 
   Jam {
     region,
-    cause: causes.find(speeds, region),
+    cause: causes.find(speeds, thresholds.slow, region),
     tail: tails.trace(speeds, region),
-    worst_crossing: journeys.worst_crossing(speeds, free, region),
+    worst_crossing: journeys.worst_crossing(speeds, thresholds.free, region),
   }
 }
 
@@ -147,7 +147,7 @@ fn examine(speeds: Field, free: Speed, region: Region) -> Jam {
 pub fn Study.interchange_at(self, site: Site) -> Interchange? {
   claim if result is some(found) { site.upstream <= found.position <= site.downstream }
 
-  estimate = @field.grid.middle_position(site.cell.row)
+  estimate = site.estimate(@field.grid)
   @interchanges
     .filter(interchange => site.upstream <= interchange.position <= site.downstream)
     .min_by(interchange => (interchange.position - estimate).abs())
