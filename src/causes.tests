@@ -72,3 +72,13 @@ test "a standing queue is traced to the gap where traffic stops being slow" (see
   expect cause_in(map).site().map(site => (site.upstream, site.downstream))
     == (posts[last_slow], posts[last_slow + 1])
 }
+
+test "a bottleneck is still found if the sensor after it drops out halfway" {
+  // The head stands after 2500 for 30 minutes, and then after 1000 for 20.
+  sensors = List.filled_by(9, i => sensor(500 * i, 60, now => {
+    if i == 6 and 19 <= now < 40 { return none }
+    if (1 <= i <= 5 and 5 <= now < 35) or (1 <= i <= 2 and 5 <= now < 55) { 10 } else { 80 }
+  }))
+
+  expect cause_in(field.fill(sensors, area, 1000)) is :bottleneck(Site { upstream: 2500, .. })
+}
