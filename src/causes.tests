@@ -82,3 +82,20 @@ test "a bottleneck is still found if the sensor after it drops out halfway" {
 
   expect cause_in(field.fill(sensors, area, 1000)) is :bottleneck(Site { upstream: 2500, .. })
 }
+
+test "an outage that hatches nothing only widens the gap that's blamed" (seed: u64) {
+  var rng = random.new(seed)
+  (broken, queue_minutes, out_start, out_minutes) =
+    (4 + rng.below(4), 9 + rng.below(22), rng.below(30), 1 + rng.below(25))
+
+  // The head stands after 2500, and then for four minutes less after 500.
+  sensors = List.filled_by(9, i => sensor(500 * i, 60, now => {
+    if i == broken and out_start <= now < out_start + out_minutes { return none }
+    minutes = if i <= 1 { 2 * queue_minutes - 4 } else { queue_minutes }
+    if i <= 5 and 5 <= now < 5 + minutes { 10 } else { 80 }
+  }))
+
+  expect cause_in(field.fill(sensors, area, 1000)) is :bottleneck(site)
+    and (site.upstream == 2500 or (broken == 5 and site.upstream == 2000))
+    and (site.downstream == 3000 or (broken == 6 and site.downstream == 3500))
+}
