@@ -68,17 +68,37 @@ pub fn find(field: Field, slow: Speed, jam: Region) -> Cause {
   }
 }
 
+// The road between two neighboring working sensors. An end is none if there's no sensor that way.
+data Gap { upstream: Position?, downstream: Position? }
+
+fn Gap.encloses(self, inner: Gap) -> Bool {
+  (before, after) = (Int.min_value(), Int.max_value())
+  (@upstream else before) <= (inner.upstream else before)
+    and (inner.downstream else after) <= (@downstream else after)
+}
+
+data Stay { gap: Gap, seconds: Int }
+
 // A typical one of the heads in the gap where they stood longest.
 fn standing_head(field: Field, slow: Speed, heads: [Cell]) -> Cell? {
   claim if result is some(head) { heads.has(head) }
 
-  by_gap = heads.group_by(head => sensors_around(field, slow, head)).values()
-  longest = try by_gap.max_by(group => standing_seconds(group))
-  if standing_seconds(longest) < min_standing_seconds { return none }
-
+  gap = try standing_gap(heads.group_by(head => sensors_around(field, slow, head)))
+  longest = heads.filter(head => sensors_around(field, slow, head) == gap)
   median_row = longest.map(head => head.row).sorted()[longest.size / 2]
   typical = longest.filter(head => head.row == median_row)
   typical[typical.size / 2]
+}
+
+// While a sensor is out, a head that hasn't moved is in a wider gap, so that time counts for the
+// same place. Of the gaps around the place, the one that was seen for longest is returned, so that
+// a glimpse of a head isn't enough to blame road that was mostly hatched.
+fn standing_gap(heads: Map<Gap, List<Cell>>) -> Gap? {
+  stays = heads.map((gap, cells) => Stay { gap, seconds: max(standing_seconds(cells), 0) })
+  places = stays.map(inner => stays.filter(stay => stay.gap.encloses(inner.gap)))
+  longest = try places.max_by(place => place.sum(stay => stay.seconds))
+  if longest.sum(stay => stay.seconds) < min_standing_seconds { return none }
+  longest.max_by(stay => stay.seconds)?.gap
 }
 
 // Even a head that never stops spends a while in a wide gap, so that time doesn't count.
@@ -90,7 +110,7 @@ fn standing_seconds(heads: [Cell]) -> Int {
 
 // The jam ends between the middles of its head and of the cell ahead. If there's a sensor in that
 // stretch, its own speed says which side of it.
-fn sensors_around(field: Field, slow: Speed, head: Cell) -> (Position?, Position?) {
+fn sensors_around(field: Field, slow: Speed, head: Cell) -> Gap {
   working = field.columns[head.column].working
   inside = field.grid.middle_position(head.row)
   outside = field.grid.middle_position(head.row + 1)
@@ -98,7 +118,10 @@ fn sensors_around(field: Field, slow: Speed, head: Cell) -> (Position?, Position
   front: Int = queued?.position else inside
 
   positions = working.map(spot => spot.position)
-  (positions.filter(each => each <= front).max(), positions.filter(each => each > front).min())
+  Gap {
+    upstream: positions.filter(each => each <= front).max(),
+    downstream: positions.filter(each => each > front).min(),
+  }
 }
 
 // Speeds between two sensors are interpolated, so the real head could be anywhere between them.
@@ -106,7 +129,8 @@ fn sensors_around(field: Field, slow: Speed, head: Cell) -> (Position?, Position
 fn site_of(field: Field, slow: Speed, head: Cell) -> Site? {
   claim if result is some(site) { site.cell == head and is_in_sight(field, site) }
 
-  (some(upstream), some(downstream)) = sensors_around(field, slow, head) else return none
+  gap = sensors_around(field, slow, head)
+  (upstream, downstream) = (try gap.upstream, try gap.downstream)
   first_row = min(field.grid.row_at(upstream), head.row)
   for row in first_row..field.grid.row_at(downstream) + 1 {
     invariant every cell: Cell {

@@ -99,3 +99,7 @@ test "an outage that hatches nothing only widens the gap that's blamed" (seed: u
     and (site.upstream == 2500 or (broken == 5 and site.upstream == 2000))
     and (site.downstream == 3000 or (broken == 6 and site.downstream == 3500))
 }
+
+test "a glimpse through hatching doesn't make a bottleneck" {
+  expect cause_in(sketch(["..............", "??????..??????", ".############."])) is :hidden(_)
+}
