@@ -53,3 +53,16 @@ test "a tail's speed is recovered from unevenly spaced sensors" {
   growth = tail_in(field.fill(sensors, area, 1000)).growth else panic("the tail moved")
   expect growth.kmh().is_near(F64(planted_kmh), 0.5)
 }
+
+test "the free road between two branches of a jam is neither travel nor queue" {
+  tail = tail_in(sketch([
+    ".############.",
+    ".##...........",
+    "..##..........",
+    "...##.........",
+    "....##........",
+    ".#######......",
+    "..............",
+  ]))
+  expect (tail.growth, tail.retreat, tail.longest_queue) == (none, none, 400)
+}
