@@ -1,3 +1,4 @@
+import random
 import ./helpers { only_jam, sensor, sketch }
 
 fn tail_in(map: Field) -> Tail { trace(map, only_jam(map)) }
@@ -65,4 +66,32 @@ test "the free road between two branches of a jam is neither travel nor queue" {
     "..............",
   ]))
   expect (tail.growth, tail.retreat, tail.longest_queue) == (none, none, 400)
+}
+
+// A queue grows by `rows` and shrinks again. Before or after that, a wave links it for a while to a
+// second queue, which stands still with `gap` rows between the two.
+fn linked_queues(rows: Int, gap: Int, links_first: Bool) -> Field {
+  (grows_at, links_at) = if links_first { (16, 2) } else { (2, 28) }
+  sketch(
+    List.filled_by(
+      14,
+      depth => List
+        .filled_by(42, column => {
+          in_first = depth <= max(rows - (column - grows_at - rows).abs(), 0)
+          in_wave = depth <= gap and 0 <= column - links_at - depth <= 1
+          in_second = depth == gap + 1 and 0 <= column - links_at <= gap + 3
+          Text(if in_first or in_wave or in_second { "#" } else { "." })
+        })
+        .join(""),
+    )
+  )
+}
+
+test "a second queue adds its own length, and no travel, however far away it is" (seed: u64) {
+  var rng = random.new(seed)
+  gap = 2 + rng.below(7)
+  rows = if rng.below(3) == 0 { 0 } else { gap + 2 + rng.below(3) }
+  tail = tail_in(linked_queues(rows, gap, links_first: rng.below(2) == 0))
+  expect (tail.growth?.meters else 0, tail.retreat?.meters else 0) == (100 * rows, 100 * rows)
+  expect tail.longest_queue == 100 * max(rows + 1, 4)
 }
