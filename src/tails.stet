@@ -13,29 +13,23 @@ pub data Tail {
   farthest: Cell,      // where it first got farthest upstream
   growth: Leg?,        // from the jam's start to there
   retreat: Leg?,       // from when it last left there to the jam's end
-  longest_queue: Int,  // meters from tail to head
+  longest_queue: Int,  // the most meters that were jammed at once
   leaves_sight: Bool,  // it met hatching or the map's edge, so it may have gone farther
 }
 
 pub fn trace(field: Field, jam: Region) -> Tail {
   path = jam.tails()
-  heads = jam.heads()
   farthest = path.min_by(cell => (cell.row, cell.column)) else panic("a jam has cells")
   turn = path.min_by(cell => (cell.row, -cell.column)) else panic("a jam has cells")
-
-  var most_rows = 0
-  for index, tail in path { most_rows = max(most_rows, heads[index].row + 1 - tail.row) }
+  most_rows = jam.cells.chunks_by(cell => cell.column).map(column => column.size).max()
+    else panic("a jam has cells")
 
   strokes = split_at_jumps(jam, path)
-  last = path[path.size - 1]
   Tail {
     strokes,
     farthest,
-    growth: leg(
-      path[0].row - farthest.row - rows_joined(strokes, farthest),
-      farthest.column - path[0].column,
-    ),
-    retreat: leg(last.row - turn.row, last.column - turn.column),
+    growth: leg(strokes, path[0], farthest, :upstream),
+    retreat: leg(strokes, turn, path[path.size - 1], :downstream),
     longest_queue: most_rows * cell_meters,
     leaves_sight: path.any(
       cell => field.at(cell.moved(0, -1)) is none or field.at(cell.moved(1, 0)) is none
@@ -43,12 +37,26 @@ pub fn trace(field: Field, jam: Region) -> Tail {
   }
 }
 
-fn leg(rows: Int, columns: Int) -> Leg? {
-  if rows > 0 {
-    Leg { meters: rows * cell_meters, seconds: columns * cell_seconds }
-  } else {
-    none
+table Heading | sign: Int {
+  upstream    | -1
+  downstream  | 1
+}
+
+// When a branch of the jam forms or clears, another takes over as its tail. Nothing traveled that
+// distance, so a leg is never longer than the tail's own steps add up to.
+fn leg(strokes: [List<Cell>], start: Cell, end: Cell, heading: Heading) -> Leg? {
+  var stepped = 0
+  for stroke in strokes {
+    for i in 1..stroke.size {
+      if start.column < stroke[i].column <= end.column {
+        stepped += stroke[i].row - stroke[i - 1].row
+      }
+    }
   }
+
+  rows = min(heading.sign * (end.row - start.row), heading.sign * stepped)
+  if rows <= 0 { return none }
+  Leg { meters: rows * cell_meters, seconds: (end.column - start.column) * cell_seconds }
 }
 
 fn split_at_jumps(jam: Region, path: [Cell]) -> List<List<Cell>> {
@@ -69,16 +77,4 @@ fn is_jump(jam: Region, before: Cell, after: Cell) -> Bool {
   }
 
   false
-}
-
-// A queue that forms upstream and later merges with the jam takes over as its tail. Nothing
-// traveled that distance, so counting it would overstate how fast the tail meets drivers.
-fn rows_joined(strokes: [List<Cell>], until: Cell) -> Int {
-  var rows = 0
-  for index in 1..strokes.size {
-    (earlier, start) = (strokes[index - 1], strokes[index][0])
-    if start.column <= until.column { rows += max(earlier[earlier.size - 1].row - start.row, 0) }
-  }
-
-  rows
 }
