@@ -222,3 +222,20 @@ test "the place that's reported is in the gap that's blamed" with scenarios {
     expect text.contains("1. Merge: ") and text.contains("near K2+000, between B and C")
   })
 }
+
+test "what the map's edge cuts short isn't reported as complete" with scenarios {
+  // The queue is longest before 07:20, and takes over 10 minutes to cross.
+  stations = [(0, 0), (1000, 15), (2000, 35), (3000, 35), (4000, 35), (5000, 0)].map(
+    ((position, until)) => Station { position, outage: :lost, out: (0, 0), queued: (5, until) }
+  )
+
+  with_tool(() => {
+    write_file("road.csv", csv_of(stations, :increasing))
+    (option, caveat) = each(
+      ("--from 2027-01-08T07:20", "may have gone farther"),
+      ("--to 2027-01-08T07:13", "Worst crossing: at least"),
+    )
+    expect not run_command("report road.csv").stdout.contains(caveat)
+    expect run_command("report road.csv {option}").stdout.contains(caveat)
+  })
+}
