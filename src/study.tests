@@ -1,6 +1,8 @@
 import ./sample
 import ./helpers { usual }
+import ./report
 import ./road { Direction }
+import ./roads
 
 fn sample_study(readings: Str, names: Str, direction: Direction) -> Study {
   analyze(sensors.parse(readings, direction), interchanges.parse(names, direction), Settings {
@@ -53,4 +55,35 @@ test "the jams are the same whichever way the posts are numbered" {
   expect backward.jams.map(jam => jam.region) == forward.jams.map(jam => jam.region)
   expect backward.jams.map(jam => jam.cause.site()?.cell)
     == forward.jams.map(jam => jam.cause.site()?.cell)
+}
+
+type Minutes = Int where 0 <= it <= 20
+
+test "a part of the map says so wherever the whole one shows more" (
+  seed: u64,
+  skipped: Minutes,
+  length: Minutes,
+) {
+  readings = roads.draw(seed).map(station => station.sensor())
+  settings = Settings { thresholds: usual, reach: 600 }
+  whole = analyze(readings, [], settings)
+  cropped = analyze(readings, [], Settings {
+    ..settings,
+    since: 60 * skipped,
+    until: 60 * (skipped + 5 + length),
+  })
+
+  for jam in cropped.jams {
+    all_of_it = whole.jams.first_where(
+      each => each.region.has(jam.region.cells[0].moved(2 * skipped, 0))
+    ) else panic("a part of the map has no new jams")
+    words = report.details(cropped, jam).join("\n")
+    if all_of_it.tail.farthest.row < jam.tail.farthest.row {
+      expect words.contains("may have gone farther")
+    }
+
+    beyond = whole.field.at(jam.worst_crossing.end().cell().moved(2 * skipped, 0))
+    got_clear = beyond is some(traffic) and traffic.speed >= usual.slow
+    expect got_clear or words.contains("Worst crossing: at least")
+  }
 }
