@@ -113,7 +113,15 @@ fn travel(leg: Leg) -> Text {
 
 fn crossing(study: Study, journey: Journey) -> Text {
   time = clock.hours_and_minutes(study.field.grid.time(journey.points[0].cell().column))
-  "Worst crossing: {km(journey.meters())} in {minutes(journey.seconds())}, joining at {time}"
+  (distance, duration) = (km(journey.meters()), minutes(journey.seconds()))
+  leaves_sight = journey.points.any(point => study.field.at(point.cell()) is none)
+  driven = if leaves_sight {
+    "at least {distance} and {duration}"
+  } else {
+    "{distance} in {duration}"
+  }
+
+  "Worst crossing: {driven}, joining at {time}"
 }
 
 fn km(meters: Int) -> Text { "{(F64(meters) / 1000.0).to_fixed(1)} km" }

@@ -32,7 +32,9 @@ pub fn trace(field: Field, jam: Region) -> Tail {
     retreat: leg(strokes, turn, path[path.size - 1], :downstream),
     longest_queue: most_rows * cell_meters,
     leaves_sight: path.any(
-      cell => field.at(cell.moved(0, -1)) is none or field.at(cell.moved(1, 0)) is none
+      cell => [cell.moved(0, -1), cell.moved(-1, 0), cell.moved(1, 0)].any(
+        beside => field.at(beside) is none
+      )
     ),
   }
 }
