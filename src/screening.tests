@@ -151,3 +151,13 @@ test "the drawn histories have every symptom, and some have none" {
   expect found.count(symptoms => symptoms.has(symptom)) >= 5
   expect found.count(symptoms => symptoms.is_empty()) >= 5
 }
+
+test "blanks don't hide a frozen sensor" {
+  expect broken_for(28, i => if i % 10 == 9 { (none, 0) } else { (120, 31) }).faults
+    == [Fault { symptom: :frozen, start: 10 * minute, end: 38 * minute }]
+}
+
+test "a sensor that counts vehicles but has stopped giving speeds is reported" {
+  expect broken_for(60, i => (none, 40 + i % 5)).faults.map(fault => (fault.start, fault.end))
+    == [(10 * minute, 70 * minute)]
+}
