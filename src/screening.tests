@@ -161,3 +161,18 @@ test "a sensor that counts vehicles but has stopped giving speeds is reported" {
   expect broken_for(60, i => (none, 40 + i % 5)).faults.map(fault => (fault.start, fault.end))
     == [(10 * minute, 70 * minute)]
 }
+
+// This asks about the harm, and doesn't go through the symptoms.
+test "15 minutes with no news of the speed are rejected, whatever fills them" (seed: u64) {
+  var rng = random.new(seed)
+  (size, blanks_in_four) = (15 + rng.below(40), rng.below(5))
+  sent: List<(Speed?, Count)> = List.filled_by(size, i => {
+    is_blank =
+      blanks_in_four == 4 or (0 < i < size - 1 and i % 5 > 0 and rng.below(4) < blanks_in_four)
+    if is_blank { (none, [0, 31, 32][rng.below(3)]) } else { (120, 31) }
+  })
+
+  sensor = broken_for(size, i => sent[i - 10])
+  expect sensor.readings.size == 200 - size
+  expect sensor.readings.all(reading => reading.speed is some(speed) and speed >= 700)
+}
