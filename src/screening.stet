@@ -12,6 +12,7 @@ pub type Interval = Int where 1 <= it <= hour
 // One number repeats by chance more easily than two do, so it has to last longer.
 pub table Symptom | description: Str  | min_seconds: Int | min_readings: Int {
   silent          | "counted nothing" | 15 * minute      | 4
+  speedless       | "gave no speed"   | 15 * minute      | 4
   frozen          | "frozen"          | 15 * minute      | 4
   stuck_speed     | "speed stuck"     | 30 * minute      | 12
   stuck_count     | "count stuck"     | 30 * minute      | 12
@@ -42,7 +43,7 @@ pub spec fn Screened.is_working(self, time: Int) -> Bool {
 
 // The readings that can show the symptom. A blank says nothing about a stuck speed.
 spec fn Symptom.evidence(self, readings: [Reading]) -> [Reading] {
-  if self is :stuck_speed {
+  if self is :frozen | :stuck_speed {
     readings.filter(reading => reading.speed is not none)
   } else {
     readings
@@ -52,6 +53,7 @@ spec fn Symptom.evidence(self, readings: [Reading]) -> [Reading] {
 spec fn Symptom.is_in_both(self, a: Reading, b: Reading) -> Bool {
   match self {
     :silent => a.count == 0 and b.count == 0
+    :speedless => a.speed is none and b.speed is none
     :frozen => a.speed == b.speed and a.count == b.count
     :stuck_speed => a.speed == b.speed
     :stuck_count => a.count == b.count
@@ -68,7 +70,7 @@ spec fn Symptom.is_shown(self, readings: [Reading], first: Int, last: Int, inter
   if not @persists(readings, first, last) { return false }
   seconds = readings[last].time + interval - readings[first].time
   match self {
-    :silent | :frozen => seconds >= 15 * 60 and last + 1 - first >= 4
+    :silent | :speedless | :frozen => seconds >= 15 * 60 and last + 1 - first >= 4
     :stuck_speed | :stuck_count => seconds >= 30 * 60 and last + 1 - first >= 12
   }
 }
@@ -221,7 +223,7 @@ fn Symptom.faults_in(self, readings: [Reading], interval: Interval) -> List<Faul
   claim every fault in result { fault.is_real(readings, interval) }
 
   // A blank now and then doesn't show that a stuck speed has come loose.
-  seen: [Reading] = if self is :stuck_speed {
+  seen: [Reading] = if self is :frozen | :stuck_speed {
     readings.filter(reading => reading.speed is not none)
   } else {
     readings
@@ -256,6 +258,7 @@ fn Symptom.runs_in(self, readings: [Reading]) -> List<[Reading]> {
   proof runs_are_right(self, readings)
   match self {
     :silent => readings.split_where(reading => reading.count > 0)
+    :speedless => readings.split_where(reading => reading.speed is not none)
     :frozen => readings.chunks_by(reading => (reading.speed, reading.count))
     :stuck_speed => readings.chunks_by(reading => reading.speed)
     :stuck_count => readings.chunks_by(reading => reading.count)

@@ -41,7 +41,8 @@ test "a few long readings may agree by chance" {
 }
 
 test "blanks don't hide a stuck speed" {
-  expect broken_for(41, i => if i % 4 == 0 { (none, 0) } else { (120, 9) }).symptoms()
+  expect broken_for(41, i => if i % 4 == 0 { (none, 0) } else { (120, 9) }).symptoms() == [:frozen]
+  expect broken_for(41, i => if i % 4 == 0 { (none, 0) } else { (120, 9 + i % 2) }).symptoms()
     == [:stuck_speed]
 }
 
@@ -65,14 +66,14 @@ test "lost rows don't hide a frozen sensor" {
     == [Fault { symptom: :frozen, start: 0, end: 15 * minute }]
 }
 
-type Behavior = healthy | dead | same_both | same_speed | same_count
+type Behavior = healthy | dead | no_speed | same_both | same_speed | same_count
 
 // Spells that end close to the rule's limits, with lost rows, blanks and a clock that wanders.
 fn drawn_history(seed: u64) -> List<Reading> {
   var rng = random.new(seed), readings = List<Reading>(), slot = 0
   interval = [20, 47, 60, 150, 300, 900, 3600, 3601][rng.below(8)]
   for _ in 0..4 {
-    behavior = Behavior.all[rng.below(5)]
+    behavior = Behavior.all[rng.below(Behavior.all.size)]
     size = [4, 12, 900 / interval, 1800 / interval][rng.below(4)] + rng.below(4) - 1
     (loses, blanks, wanders) = (rng.below(3) == 0, rng.below(3) == 0, rng.below(5) == 0)
     for _ in 0..size {
@@ -86,7 +87,7 @@ fn drawn_history(seed: u64) -> List<Reading> {
       }
 
       is_blank = blanks and rng.below(6) == 0
-      if behavior is :dead or is_blank { reading.speed = none }
+      if behavior is :dead | :no_speed or is_blank { reading.speed = none }
       if behavior is :dead or (is_blank and rng.below(2) == 0) { reading.count = 0 }
       readings.push(reading)
     }
@@ -107,16 +108,17 @@ fn plain_interval(readings: [Reading]) -> Int? {
 fn plain_stuck_times(readings: [Reading], interval: Int) -> List<(Int, Int)> {
   var times = List<(Int, Int)>()
   for index, first in readings {
-    var same_count = true, same_both = true, speeds = List<Speed>()
+    var same_count = true, measured = List<Reading>()
     for others, last in readings[index..] {
       same_count = same_count and last.count == first.count
-      same_both = same_both and same_count and last.speed == first.speed
-      if last.speed is some(speed) { speeds.push(speed) }
-      same_speed = last.speed is not none and speeds.all(speed => first.speed == speed)
+      if last.speed is not none { measured.push(last) }
+      same_speed = last.speed is not none and measured.all(each => each.speed == first.speed)
+      same_both = same_speed and measured.all(each => each.count == first.count)
 
       seconds = last.time + interval - first.time
-      is_dead_or_frozen = ((same_count and first.count == 0) or same_both) and others + 1 >= 4
-      repeats_one = (same_count and others + 1 >= 12) or (same_speed and speeds.size >= 12)
+      is_dead = ((same_count and first.count == 0) or measured.is_empty()) and others + 1 >= 4
+      is_dead_or_frozen = is_dead or (same_both and measured.size >= 4)
+      repeats_one = (same_count and others + 1 >= 12) or (same_speed and measured.size >= 12)
       if (is_dead_or_frozen and seconds >= 900) or (repeats_one and seconds >= 1800) {
         times.push((first.time, last.time + interval))
       }

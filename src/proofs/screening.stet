@@ -32,6 +32,7 @@ spec fn has_run(runs: [[Reading]], first: Reading, last: Reading, size: Int) -> 
 spec fn Symptom.split(self, readings: [Reading]) -> [[Reading]] {
   match self {
     :silent => readings.split_where(reading => reading.count > 0)
+    :speedless => readings.split_where(reading => reading.speed is not none)
     :frozen => readings.chunks_by(reading => (reading.speed, reading.count))
     :stuck_speed => readings.chunks_by(reading => reading.speed)
     :stuck_count => readings.chunks_by(reading => reading.count)
@@ -52,7 +53,7 @@ proof fn runs_are_right(symptom: Symptom, readings: [Reading]) {
 
   // No stretch goes past the end of the first run, so the rest can be split by itself.
   prove not symptom.is_in_both(readings[0], readings[end])
-  next = if symptom is :silent { end + 1 } else { end }
+  next = if symptom is :silent | :speedless { end + 1 } else { end }
   rest = readings[next..]
   prove next > 0 and runs == [runs[0]] + symptom.split(rest)
   runs_are_right(symptom, rest)
