@@ -38,6 +38,7 @@ expect parse("1970-01-02 07:30") == day + 7 * hour + 30 * minute
 expect parse("1970-01-01T00:00:20") == 20
 expect parse("2027-01-07T23:30:00Z") == parse("2027-01-08 07:30")
 expect parse("2027-01-08T07:30:00+08:00") == parse("2027-01-08 07:30")
+expect parse("2027-01-07T23:30Z") == parse("2027-01-08 07:30")
 expect parse(each("", "07:30", "2027-01-08", "2027-02-30 07:30", "2027-01-08 24:01")) is none
 expect date_and_time(day + 7 * hour + 5 * minute + 59) == "1970-01-02 07:05"
 expect date_and_time(-1) == "1969-12-31 23:59"
