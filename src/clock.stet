@@ -44,3 +44,16 @@ expect date_and_time(day + 7 * hour + 5 * minute + 59) == "1970-01-02 07:05"
 expect date_and_time(-1) == "1969-12-31 23:59"
 expect period(0, 90 * minute) == "1970-01-01 00:00 to 01:30"
 expect period(23 * hour, 25 * hour) == "1970-01-01 23:00 to 1970-01-02 01:00"
+
+test "each way to write a time reads the same" {
+  (local, offset) = each(
+    ("09:30", ""),
+    ("01:30", "Z"),
+    ("09:30", "+08:00"),
+    ("07:00", "+05:30"),
+    ("00:30", "-01:00"),
+  )
+  (seconds, written) = each((0, ""), (0, ":00"), (7, ":07"), (7, ":07.250"))
+  expect parse("1970-01-02{each(" ", "T")}{local}{written}{offset}")
+    == day + 9 * hour + 30 * minute + seconds
+}
