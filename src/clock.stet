@@ -10,13 +10,23 @@ pub const day = 86_400
 
 const utc_offset = 8 * hour
 
-// Reads "2027-01-08 07:30", with or without seconds, or an RFC 3339 time with any offset.
+// Reads "2027-01-08 07:30", with or without seconds, and with or without an offset.
 pub fn parse(text: Str) -> Time? {
-  if time.parse(text) is some(moment) { return Time.of(moment.seconds() + utc_offset) }
+  if time.parse(with_seconds(text)) is some(moment) {
+    return Time.of(moment.seconds() + utc_offset)
+  }
+
   (date_text, rest) = text.cut(if text.has('T') { 'T' } else { ' ' })
   date = try time.Date.parse(date_text)
   time_of_day = try time.TimeOfDay.parse(try rest)
   Time.of(date.at(time_of_day).seconds())
+}
+
+// RFC 3339 needs the seconds.
+fn with_seconds(text: Str) -> Text {
+  to_minutes = text.first_bytes("2027-01-08 07:30".size)
+  rest = text[to_minutes.size..]
+  if rest.starts_with(":") { text } else { "{to_minutes}:00{rest}" }
 }
 
 pub fn hours_and_minutes(at: Int) -> Text {
