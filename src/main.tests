@@ -239,3 +239,10 @@ test "what the map's edge cuts short isn't reported as complete" with scenarios 
     expect run_command("report road.csv {option}").stdout.contains(caveat)
   })
 }
+
+test "a period that ends before it starts is a bad option" with scenarios {
+  with_tool(() => {
+    outcome = run_command("report quiet.csv --from 2027-01-08T07:01 --to 2027-01-08T07:00")
+    expect outcome.exit_code == 2 and outcome.stderr.contains("--from isn't before --to")
+  })
+}
