@@ -246,3 +246,17 @@ test "a period that ends before it starts is a bad option" with scenarios {
     expect outcome.exit_code == 2 and outcome.stderr.contains("--from isn't before --to")
   })
 }
+
+test "a period is mapped if it meets the readings, or else refused for its reason" with scenarios {
+  times = ["06:58", "06:59", "07:00", "07:01", "07:02", "07:03"]
+  (start, end) = (each(0..times.size), each(0..times.size))
+  (first, last) = (max(start, 2), min(end, 4))
+  with_tool(() => {
+    outcome =
+      run_command("report quiet.csv --from 2027-01-08T{times[start]} --to 2027-01-08T{times[end]}")
+    expect outcome.exit_code == if start >= end { 2 } else if first >= last { 1 } else { 0 }
+    if first < last {
+      expect outcome.stdout.contains("2027-01-08 {times[first]} to {times[last]}")
+    }
+  })
+}
