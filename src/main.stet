@@ -31,7 +31,7 @@ data Options {
   reach: Meters = 1000,  // hatch the road beyond this many meters from a working sensor
   since: TimeText?,  // start the map at this time
   until: TimeText?,  // end the map at this time
-} where slow <= free, "--slow is above --free"
+} where slow <= free, "--slow is above --free", is_period(since, until), "--from isn't before --to"
 
 type Kmh = Int where 1 <= it <= 250
 type Meters = Int where it >= 100
@@ -98,6 +98,11 @@ fn analyze(readings: cli.File, options: Options) -> Study {
 }
 
 fn time_of(option: TimeText?) -> Time? { clock.parse(try option) }
+
+fn is_period(since: TimeText?, until: TimeText?) -> Bool {
+  (some(start), some(end)) = (time_of(since), time_of(until)) else return true
+  start < end
+}
 
 fn save_sample(folder: Path) {
   io.make_folders(folder) catch e { fail Failure { exit_code: cannot_write, message: "{e}" } }
