@@ -260,3 +260,10 @@ test "a period is mapped if it meets the readings, or else refused for its reaso
     }
   })
 }
+
+test "a road that runs down to K0 ends there" with scenarios {
+  with_tool(() => {
+    write_file("road.csv", quiet_road.replace("A,1,", "A,0,"))
+    expect run_command("report road.csv --direction decreasing").stdout.contains("K2+000 to K0+000")
+  })
+}
