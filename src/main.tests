@@ -267,3 +267,25 @@ test "a road that runs down to K0 ends there" with scenarios {
     expect run_command("report road.csv --direction decreasing").stdout.contains("K2+000 to K0+000")
   })
 }
+
+test "the posts run one way, and take in every sensor" (direction: Direction) with scenarios {
+  low = each(0, 1, 100)
+  high = low + each(1, 100, 950)
+  with_tool(() => {
+    write_file(
+      "road.csv",
+      quiet_road.replace("A,1,", "A,{road.post(low)},").replace("B,2,", "B,{road.post(high)},"),
+    )
+    picture = run_command("draw road.csv --direction {direction.name}").stdout
+    [start, end] = viewer.between(picture, "y='76'>", ",")
+        .words()
+        .filter_map(word => road.parse_post(word, direction))
+      else panic("the heading has two posts")
+    expect [low, high].all(post => start <= post * direction.sign <= end)
+
+    axis = viewer.between(picture, "id='posts'", "</g>")
+      .split_in(ascii_set("<>"))
+      .filter_map(label => road.parse_post(label, direction))
+    expect axis.size >= 2 and axis.is_sorted()
+  })
+}
