@@ -25,7 +25,8 @@ pub fn text(study: Study, title: Str) -> Text {
 pub fn extent(study: Study) -> Text {
   grid = study.field.grid
   period = clock.period(grid.start, grid.time(grid.columns))
-  "{road.post(grid.origin)} to {road.post(grid.position(grid.rows))}, {period}"
+  end = road.last_posted(grid.origin, grid.position(grid.rows))
+  "{road.post(grid.origin)} to {road.post(end)}, {period}"
 }
 
 pub fn coverage(study: Study) -> Text {

@@ -30,6 +30,11 @@ fn stake_km(stake: Str) -> F64? {
   F64(try km.to_u64()) + F64(meters) / 1000.0
 }
 
+// The last cell of a map can run past K0, where there are no more posts.
+pub fn last_posted(start: Int, end: Int) -> Int {
+  if start < 0 { min(end, 0) } else { end }
+}
+
 pub fn post(position: Int) -> Text {
   "K{position.abs() / 1000}+{(position.abs() % 1000).zero_pad(3)}"
 }

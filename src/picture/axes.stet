@@ -55,7 +55,8 @@ fn times(map: Plot) -> List<Html> {
 
 fn posts(map: Plot) -> List<Html> {
   steps = [100, 200, 500, 1000, 2000, 5000, 10_000]
-  ticks(map.grid.origin, map.grid.position(map.grid.rows), steps).map(position => {
+  end = road.last_posted(map.grid.origin, map.grid.position(map.grid.rows))
+  ticks(map.grid.origin, end, steps).map(position => {
     y = map.y_at(position)
     """
       <path class='rule' d='M{right} {y}h13'/>
