@@ -171,3 +171,25 @@ test "the report and the picture list the jams from the most delay to the least"
       and parts[rank].contains(">{hours[rank - 1]} vehicle-hours<")
   }
 }
+
+// A road of 30 km, with a queue at one sensor.
+fn long_road(queued: Int) -> Study {
+  study_of(
+    List.filled_by(
+      61,
+      i => roads.Station {
+        position: 500 * i,
+        outage: :lost,
+        out: (0, 0),
+        queued: if i == queued { (5, 35) } else { (0, 0) },
+      }.sensor(),
+    )
+  )
+}
+
+test "a rank doesn't hide a cause at the top of the map" {
+  picture = svg(long_road(59), "")
+  expect viewer.jams_in(picture)[0].cause is some(tip)
+    and viewer.badge_in(picture, 1) is some(badge)
+    and (badge.1 - tip.1).abs() > 12.0
+}
