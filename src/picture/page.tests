@@ -43,6 +43,8 @@ fn check_causes(picture: Str, found: Study) {
       expect viewer.badge_in(picture, index + 1) is some((x, y))
         and x == tip.0
         and y.is_near(tip.1, 28.0)
+        and (y + 12.0 <= tip.1 - 14.0 or y - 12.0 >= tip.1)  // The circle clears the triangle.
+        and y - 12.0 >= plot.top
     }
   }
 }
@@ -192,4 +194,9 @@ test "a rank doesn't hide a cause at the top of the map" {
   expect viewer.jams_in(picture)[0].cause is some(tip)
     and viewer.badge_in(picture, 1) is some(badge)
     and (badge.1 - tip.1).abs() > 12.0
+}
+
+test "a cause and its rank can be seen wherever they are on the road" {
+  found = long_road(each(0..60))
+  check_causes(svg(found, ""), found)
 }
