@@ -30,11 +30,11 @@ pub fn draw(study: Study, listed: Size) -> Html {
     """
 }
 
-// Above the jam's cause, or else in the middle of its tail.
+// Above the jam's cause, or below it if there's no room. With no cause, in the middle of its tail.
 fn badge_place(map: Plot, jam: Jam) -> (F64, F64) {
   if jam.cause.site() is some(site) {
     (x, y) = middle(map, site.cell)
-    return (x, max(y - 27.0, plot.top + 12.0))
+    return (x, if y - 27.0 >= plot.top + 12.0 { y - 27.0 } else { y + 15.0 })
   }
 
   tails = jam.region.tails()
