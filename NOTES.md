@@ -5,7 +5,19 @@
 - Is a sensor that sticks for an hour rejected for the whole day? Here it's rejected only while
   it's stuck.
 - A count of zero may be an empty road, a dead sensor or a total standstill. Here it says nothing
-  about speed, so a road that's blocked outright is hatched, and its delay isn't counted.
+  about speed, so a road that's blocked outright is hatched, or filled in from the sensors within
+  reach, which may show it as free. Should zeros just beyond a queue count as a standstill?
+- Can a sensor change its interval? Here it has one for the whole file, so one that mostly reports
+  every 5 minutes gets about a fifth of its delay while it reports every minute. The alternative is
+  a column for each reading's length.
+- Are readings ever longer than 10 minutes? With readings of 15, a passing wave seems to stand
+  still, and is given a bottleneck. Asking a head to stand for longer would miss short real ones.
+- Which counts are error codes? Here 9,999 in a minute is believed, and can multiply a jam's delay.
+  The alternative is a limit on flow, which needs the number of lanes.
+- Should a long gap end a run of equal readings? Here two on each side of it are reported as one
+  fault, and those four are dropped. Ending it would let a frozen sensor hide behind a poor link.
+- Should two queues that touch have a cause each? Here they're one jam, and all of its delay goes to
+  the place where its farthest head stood longest, even if that queue was the smaller.
 
 ## Rules that must always hold
 1. Each slow cell belongs to at most one jam, so no delay is counted twice.
@@ -22,21 +34,25 @@
 - A repeated row counts once. Two different readings for one sensor and time, a sensor at two
   posts, and two sensors at one post are refused.
 - A row with no count, a count outside 0 to 30,000, or vehicles at a speed outside 0 to 250 km/h is
-  left out and reported.
+  left out and reported, as often as it appears.
 - A sensor's interval is the commonest gap between its readings, or the shortest of those that tie.
   If it has only one reading, or that gap is over an hour, it's reported and not used.
-- A sensor is stuck if it counts nothing, or repeats both its speed and its count, for 15 minutes
-  and 4 readings, or repeats either one for 30 minutes and 12 readings. The time runs from the start
-  of the first to the end of the last, including any lost rows. A reading with no speed doesn't end
-  a run of one speed, or count toward it, but it does end a run where a speed and a count repeat.
+- A sensor is stuck if it counts nothing, gives no speed, or repeats both its speed and its count,
+  for 15 minutes and 4 readings, or repeats either one for 30 minutes and 12 readings. The time runs
+  from the start of the first to the end of the last, including any lost rows. A reading with no
+  speed doesn't end a run in which the speed repeats, or count as one of its readings.
 - A sensor is working from a minute before a kept reading that has a speed until a minute after it.
 - Slow cells are connected if they share a side, so hatching cuts a jam in two. A region that lasts
   under 5 minutes isn't a jam, and its delay isn't counted.
 - For delay, a speed below 1 km/h counts as 1 km/h.
-- A jam has one cause, even if two queues merged: the gap between sensors where its head stood
-  longest. If the head never stood for 5 minutes, the jam is a wave, traced to where it began.
-- A tail's speeds are means, to and from its farthest point. Distance that it gained by merging with
-  another queue isn't counted.
+- A jam's cause is the gap between neighboring working sensors where its head stood longest,
+  including time when an outage widened that gap. If it was mostly widened, the wider gap is given.
+  If the head never stood for 5 minutes, the jam is a wave, traced to where it began.
+- A jam's length is the most road that it filled at once, without any free road between its parts.
+- A tail's speeds are means, to and from its farthest point. Distance that it gained by a jump from
+  one branch of the jam to another isn't counted.
+- A tail that touches hatching or the map's edge "may have gone farther", and a worst crossing that
+  runs into either is given as "at least". Delay is only counted where it was seen.
 - A sample journey sets off at each labeled time. A car crosses hatching at the free speed, where
   its line is dotted, and a sample journey's time is then marked "≈".
 - A map of more than a day shades groups of columns by their mean speed. Its hatching and its jams
