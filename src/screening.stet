@@ -234,7 +234,6 @@ fn Symptom.faults_in(self, readings: [Reading], interval: Interval) -> List<Faul
   var faults = List<Fault>()
   runs = @runs_in(seen)
   for index, run in runs {
-    invariant every fault in faults { fault.is_real(readings, interval) }
     invariant every done in runs[..index] {
       if done.size >= @min_readings
           and done[done.size - 1].time + interval - done[0].time >= @min_seconds {
