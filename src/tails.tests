@@ -95,3 +95,19 @@ test "a second queue adds its own length, and no travel, however far away it is"
   expect (tail.growth?.meters else 0, tail.retreat?.meters else 0) == (100 * rows, 100 * rows)
   expect tail.longest_queue == 100 * max(rows + 1, 4)
 }
+
+test "a tail's retreat is recovered from unevenly spaced sensors" (seed: u64) {
+  var rng = random.new(seed), posts: List<Int> = [0]
+  for i in 0..20 { posts.push(posts[i] + 200 + rng.below(1700)) }
+  planted_kmh = 8 + rng.below(10)
+  sensors = posts.map(position => {
+    cleared = 10 + position * 60 / (1000 * planted_kmh)
+    sensor(position, 300, minute => if minute < cleared { 15 } else { 70 })
+  })
+
+  area = grid.Grid { start: 0, origin: 0, columns: 600, rows: posts[20] / 100 }
+  map = field.fill(sensors, area, 1000)
+  retreat =
+    trace(map, regions.ranked_jams(map, helpers.usual)[0]).retreat else panic("the tail moved")
+  expect retreat.kmh().is_near(F64(planted_kmh), 0.1 * F64(planted_kmh))
+}
