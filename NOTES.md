@@ -50,7 +50,8 @@
   If the head never stood for 5 minutes, the jam is a wave, traced to where it began.
 - A jam's length is the most road that it filled at once, without any free road between its parts.
 - A tail's speeds are means, to and from its farthest point. Distance that it gained by a jump from
-  one branch of the jam to another isn't counted.
+  one branch of the jam to another isn't counted, unless it drew back over road that had all cleared
+  in the last 5 minutes.
 - A tail that touches hatching or the map's edge "may have gone farther", and a worst crossing that
   runs into either is given as "at least". Delay is only counted where it was seen.
 - A sample journey sets off at each labeled time. A car crosses hatching at the free speed, where

@@ -1,7 +1,11 @@
 // Measures how a jam's tail, the end where drivers join it, traveled.
+import ./clock
 import ./field { Field }
 import ./grid { Cell, cell_meters, cell_seconds }
 import ./regions { Region }
+
+// Smoothing trails a wisp of the jam behind each sensor that clears, for up to about this long.
+const wisp_columns = 5 * clock.minute / cell_seconds
 
 pub data Leg { meters: Int, seconds: Int } where meters > 0, seconds > 0
 
@@ -71,11 +75,20 @@ fn split_at_jumps(jam: Region, path: [Cell]) -> List<List<Cell>> {
   strokes
 }
 
-// Whether there's road outside the jam between the tails of two neighboring columns.
+// Whether there's road outside the jam between the tails of two neighboring columns. A retreating
+// tail skips road that has only just cleared whenever a wisp fades, and that isn't a jump.
 fn is_jump(jam: Region, before: Cell, after: Cell) -> Bool {
-  lower = if before.row < after.row { before } else { after }
+  (lower, columns) = if before.row < after.row { (before, wisp_columns) } else { (after, 0) }
   for step in 1..=(after.row - before.row).abs() {
-    if not jam.has(lower.moved(0, step)) { return true }
+    if not was_in_lately(jam, lower.moved(0, step), columns) { return true }
+  }
+
+  false
+}
+
+fn was_in_lately(jam: Region, cell: Cell, columns: Int) -> Bool {
+  for earlier in 0..=columns {
+    if jam.has(cell.moved(-earlier, 0)) { return true }
   }
 
   false

@@ -57,29 +57,29 @@ test "a tail's speed is recovered from unevenly spaced sensors" {
 
 test "the free road between two branches of a jam is neither travel nor queue" {
   tail = tail_in(sketch([
-    ".############.",
-    ".##...........",
-    "..##..........",
-    "...##.........",
-    "....##........",
-    ".#######......",
-    "..............",
+    ".####################.",
+    ".##...................",
+    "..##..................",
+    "...##.................",
+    "....##................",
+    ".###############......",
+    "......................",
   ]))
   expect (tail.growth, tail.retreat, tail.longest_queue) == (none, none, 400)
 }
 
 // A queue grows by `rows` and shrinks again. Before or after that, a wave links it for a while to a
-// second queue, which stands still with `gap` rows between the two.
+// second queue, which stands still for 5 minutes more, with `gap` rows between the two.
 fn linked_queues(rows: Int, gap: Int, links_first: Bool) -> Field {
-  (grows_at, links_at) = if links_first { (16, 2) } else { (2, 28) }
+  (grows_at, links_at) = if links_first { (24, 2) } else { (2, 28) }
   sketch(
     List.filled_by(
       14,
       depth => List
-        .filled_by(42, column => {
+        .filled_by(50, column => {
           in_first = depth <= max(rows - (column - grows_at - rows).abs(), 0)
           in_wave = depth <= gap and 0 <= column - links_at - depth <= 1
-          in_second = depth == gap + 1 and 0 <= column - links_at <= gap + 3
+          in_second = depth == gap + 1 and 0 <= column - links_at <= gap + 11
           Text(if in_first or in_wave or in_second { "#" } else { "." })
         })
         .join(""),

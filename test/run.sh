@@ -39,6 +39,7 @@ cat > expected <<'END'
    Bottleneck near K17+450, between S20 and S21
    Tail ran upstream 11.7 km in 96 min, at 7.3 km/h
    Tail reached K5+650 at 09:08
+   Tail drew back 0.5 km in 16 min, at 1.9 km/h
    Worst crossing: 9.0 km in 31 min, joining at 08:33
 END
 sed -n 6,12p out | diff expected -
