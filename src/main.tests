@@ -289,3 +289,52 @@ test "the posts run one way, and take in every sensor" (direction: Direction) wi
     expect axis.size >= 2 and axis.is_sorted()
   })
 }
+
+// A sensor's rows for busy, free traffic from 07:00. Each of the `spells` is a reading's length in
+// minutes and a number of readings. Nothing is counted in the minutes `zeros.0..zeros.1`.
+fn busy(sensor: Str, spells: [(Int, Int)], zeros: (Int, Int) = (0, 0)) -> Text {
+  var rows = "", minute = 0
+  for (length, number) in spells {
+    for _ in 0..number {
+      is_zero = zeros.0 <= minute < zeros.1
+      values = if is_zero { ",0" } else { "{80 + minute % 7},{length * (60 + minute % 4)}" }
+      rows.add("{sensor},2027-01-08 {clock.hours_and_minutes(60 * (7 * 60 + minute))},{values}\n")
+      minute += length
+    }
+  }
+
+  rows
+}
+
+// Checks the whole report, after its title.
+fn expect_report(rows: [Text], expected: Str, options: Str = "") {
+  with_tool(() => {
+    write_file("r.csv", "sensor,km,time,speed,count\n" + rows.join(""))
+    expect run_command("report r.csv{options}")
+      == CommandResult { stdout: "Traffic jams in spacetime\n{expected}\n" }
+  })
+}
+
+test "ten shorter gaps are a changed interval, and five aren't" with scenarios {
+  rows = [busy("A,1", [(5, 6), (1, 10), (5, 10)]), busy("B,1.6", [(5, 6), (1, 5), (5, 11)])]
+  expect_report(rows, """
+    K1+000 to K1+700, 2027-01-08 07:00 to 08:30
+    2 sensors, with 0% of the map too far from a working one
+    No jams were seen
+
+    Rejected readings
+       A at K1+000: changed interval 2027-01-08 07:30 to 07:45
+    """)
+}
+
+test "ten longer gaps are a changed interval, and nine aren't" with scenarios {
+  rows = [busy("A,1", [(1, 10), (2, 10), (1, 15)]), busy("B,2.5", [(1, 10), (2, 9), (1, 17)])]
+  expect_report(rows, """
+    K1+000 to K2+600, 2027-01-08 07:00 to 07:45
+    2 sensors, with 14% of the map too far from a working one
+    No jams were seen
+
+    Rejected readings
+       A at K1+000: changed interval 2027-01-08 07:10 to 07:31
+    """)
+}
