@@ -1,3 +1,4 @@
+import random
 import ./helpers
 import ./sensors { Sensor }
 
@@ -21,4 +22,27 @@ test "an empty minute lowers the flow, and not the speed" {
   ]
   sensor = screening.screen(Sensor { name: "A", position: 0, readings })
   expect measured(sensor, 60) == Traffic { speed: 800, flow: 60 }
+}
+
+// This asks about the harm, and doesn't go through the rule for a changed interval.
+test "a spell at another interval gives the true flow, or none and a fault" (seed: u64) {
+  var rng = random.new(seed), readings = List<Reading>(), time = 0
+  lengths = [20, 30, 60, 67, 120, 300, 900]
+  (usual, other) = (lengths[rng.below(7)], lengths[rng.below(7)])
+  (first, size) = (rng.below(50), 11 + rng.below(25))
+
+  // A vehicle passes each second, and every other reading counts one too many.
+  for i in 0..90 {
+    length = if first <= i < first + size { other } else { usual }
+    readings.push(Reading { time, speed: 800 + i % 3, count: length + i % 2 })
+    time += length
+  }
+
+  sensor = screening.screen(Sensor { name: "A", position: 0, readings })
+  for reading in readings {
+    match measured(sensor, reading.time) {
+      some(traffic) => expect 3600 <= traffic.flow <= 3600 + 3600 / usual
+      none => expect sensor.faults.any(fault => fault.start <= reading.time < fault.end)
+    }
+  }
 }
