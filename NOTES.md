@@ -7,9 +7,6 @@
 - A count of zero may be an empty road, a dead sensor or a total standstill. Here it says nothing
   about speed, so a road that's blocked outright is hatched, or filled in from the sensors within
   reach, which may show it as free. Should zeros just beyond a queue count as a standstill?
-- Can a sensor change its interval? Here it has one for the whole file, so one that mostly reports
-  every 5 minutes gets about a fifth of its delay while it reports every minute. The alternative is
-  a column for each reading's length.
 - Are readings ever longer than 10 minutes? With readings of 15, a passing wave seems to stand
   still, and is given a bottleneck. Asking a head to stand for longer would miss short real ones.
 - Which counts are error codes? Here 9,999 in a minute is believed, and can multiply a jam's delay.
@@ -24,7 +21,8 @@
 2. An area that's too far from a working sensor is hatched, and no other area is.
 3. A hatched area is never blamed as a bottleneck.
 4. A sample journey never moves backward in distance or time.
-5. What a sensor says while it's stuck never reaches the map.
+5. What a sensor says while it's stuck never reaches the map. Nor does any other rejected reading
+   give it a speed or a flow, and every rejection is reported.
 6. No jam is ranked above one that caused more delay.
 
 ## Other rules
@@ -41,6 +39,11 @@
   for 15 minutes and 4 readings, or repeats either one for 30 minutes and 12 readings. The time runs
   from the start of the first to the end of the last, including any lost rows. A reading with no
   speed doesn't end a run in which the speed repeats, or count as one of its readings.
+- A sensor has changed its interval if 10 or more gaps in a row are equal, and differ from its
+  interval by over a tenth of it. That fault is timed as a stuck run is, from the first gap's start
+  until one interval after the last gap's end.
+- Every reading that begins during a fault is rejected. A changed interval that's wholly inside a
+  stuck run is reported as that run alone.
 - A sensor is working from a minute before a kept reading that has a speed until a minute after it.
 - Slow cells are connected if they share a side, so hatching cuts a jam in two. A region that lasts
   under 5 minutes isn't a jam, and its delay isn't counted.

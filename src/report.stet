@@ -133,8 +133,9 @@ pub fn minutes(seconds: Int) -> Text {
 
 // A line for each reason that some of the sensor's readings weren't used.
 pub fn rejections(sensor: Screened) -> List<Text> {
-  var reasons =
-    sensor.faults.map(fault => "{fault.symptom.description} {clock.period(fault.start, fault.end)}")
+  var reasons = sensor.faults.map(
+    fault => "{fault.reason.description()} {clock.period(fault.start, fault.end)}"
+  )
   if sensor.interval is none { reasons.push("too few readings") }
   if sensor.impossible_rows > 0 {
     reasons.push(sensor.impossible_rows.with_noun("impossible reading", "impossible readings"))

@@ -1,4 +1,4 @@
-// Rejects what a sensor says while it's stuck.
+// Rejects what a sensor says while it's faulty.
 part proofs/screening
 
 import ./clock { hour, minute }
@@ -18,7 +18,19 @@ pub table Symptom | description: Str  | min_seconds: Int | min_readings: Int {
   stuck_count     | "count stuck"     | 30 * minute      | 12
 }
 
-pub data Fault { symptom: Symptom, start: Int, end: Int }
+// Lost rows leave odd gaps too, but seldom this many equal ones in a row.
+const min_changed_gaps = 10
+
+pub type Reason = stuck(Symptom) | changed_interval
+
+pub fn Reason.description(self) -> Str {
+  match self {
+    :stuck(symptom) => symptom.description
+    :changed_interval => "changed interval"
+  }
+}
+
+pub data Fault { reason: Reason, start: Int, end: Int }
 
 // A sensor with only the readings that can be trusted. The map is made from these alone.
 pub type Screened {
@@ -91,20 +103,50 @@ spec fn covers(faults: [Fault], start: Int, end: Int) -> Bool {
   any fault in faults { fault.start <= start and end <= fault.end }
 }
 
-// The fault lasts just as long as some run of readings that shows its symptom.
+// NOTES.md's rule for when the readings `first..=last` show that the interval has changed.
+spec fn shows_change(readings: [Reading], first: Int, last: Int, interval: Int) -> Bool {
+  gap = gap_before(readings, last)
+  last - first >= 10
+    and 10 * (gap - interval).abs() > interval
+    and every i in first + 1..=last { gap_before(readings, i) == gap }
+}
+
+// Each change that's shown by the readings before `end` is inside one of the faults.
+spec fn has_every_change(faults: [Fault], readings: [Reading], interval: Int, end: Int) -> Bool {
+  every last in 0..min(end, readings.size) {
+    every first in 0..=last {
+      if shows_change(readings, first, last, interval) {
+        covers(faults, readings[first].time, readings[last].time + interval)
+      }
+    }
+  }
+}
+
+// The fault lasts just as long as some run of readings that shows its reason.
 spec fn Fault.is_real(self, readings: [Reading], interval: Int) -> Bool {
-  seen = @symptom.evidence(readings)
-  any last in 0..seen.size {
-    any first in 0..=last {
-      @symptom.is_shown(seen, first, last, interval)
-        and @start == seen[first].time
-        and @end == seen[last].time + interval
+  match @reason {
+    :stuck(symptom) => {
+      seen = symptom.evidence(readings)
+      any last in 0..seen.size {
+        any first in 0..=last {
+          symptom.is_shown(seen, first, last, interval)
+            and @start == seen[first].time
+            and @end == seen[last].time + interval
+        }
+      }
+    }
+    :changed_interval => any last in 0..readings.size {
+      any first in 0..=last {
+        shows_change(readings, first, last, interval)
+          and @start == readings[first].time
+          and @end == readings[last].time + interval
+      }
     }
   }
 }
 
 // Nothing is made up, a reading is only dropped for a fault, and the faults are just the times when
-// the sensor was stuck.
+// the sensor was stuck or had changed its interval.
 pub spec fn Screened.is_screened_from(self, sensor: Sensor) -> Bool {
   @name == sensor.name
     and @position == sensor.position
@@ -124,6 +166,7 @@ pub spec fn Screened.is_screened_from(self, sensor: Sensor) -> Bool {
 
 spec fn are_the_faults(faults: [Fault], readings: [Reading], interval: Int) -> Bool {
   every symptom: Symptom { symptom.is_always_found(readings, interval, faults) }
+    and has_every_change(faults, readings, interval, readings.size)
     and every fault in faults { fault.is_real(readings, interval) }
 }
 
@@ -201,7 +244,40 @@ fn find_faults(readings: [Reading], interval: Interval) -> List<Fault> {
     add_new(edit faults, symptom.faults_in(readings, interval))
   }
 
+  add_new(edit faults, interval_changes(readings, interval))
   faults.sorted_by(fault => fault.start)
+}
+
+// A count only gives a flow if its reading is as long as the sensor's interval.
+fn interval_changes(readings: [Reading], interval: Interval) -> List<Fault> {
+  proved require in_time_order(readings)
+  claim has_every_change(result, readings, interval, readings.size)
+  claim every fault in result { fault.is_real(readings, interval) }
+
+  var faults = List<Fault>(), first = 0
+  for last in 1..readings.size {
+    invariant 0 <= first < last and (last < readings.size or first == last - 1)
+    invariant every i in first + 1..last { gap_before(readings, i) == gap_before(readings, last) }
+    invariant first == 0
+      or last >= readings.size
+      or gap_before(readings, first) != gap_before(readings, last)
+    invariant has_every_change(faults, readings, interval, first + 1)
+    invariant every fault in faults { fault.is_real(readings, interval) }
+
+    gap = readings[last].time - readings[last - 1].time
+    if last + 1 < readings.size and readings[last + 1].time - readings[last].time == gap {
+      continue
+    }
+
+    if last - first >= min_changed_gaps and 10 * (gap - interval).abs() > interval {
+      (start, end) = (readings[first].time, readings[last].time + interval)
+      faults.push(Fault { reason: :changed_interval, start, end })
+    }
+
+    first = last
+  }
+
+  faults
 }
 
 // A frozen sensor also has a stuck speed and a stuck count, but it's one fault.
@@ -244,7 +320,7 @@ fn Symptom.faults_in(self, readings: [Reading], interval: Interval) -> List<Faul
     if run.size < @min_readings { continue }
     start = run[0].time
     end = run[run.size - 1].time + interval
-    if end - start >= @min_seconds { faults.push(Fault { symptom: self, start, end }) }
+    if end - start >= @min_seconds { faults.push(Fault { reason: :stuck(self), start, end }) }
   }
 
   faults

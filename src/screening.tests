@@ -16,34 +16,35 @@ test "a frozen sensor is rejected from its first repeated reading until it recov
   size = each(15, 60, 190)
   sensor = broken_for(size, _ => (120, 9))
   expect sensor.faults
-    == [Fault { symptom: :frozen, start: 10 * minute, end: (10 + size) * minute }]
+    == [Fault { reason: :stuck(:frozen), start: 10 * minute, end: (10 + size) * minute }]
   expect sensor.readings.size == 200 - size
   expect sensor.readings.all(reading => reading.speed != 120)
 }
 
-fn Screened.symptoms(self) -> List<Symptom> { @faults.map(fault => fault.symptom) }
+fn Screened.reasons(self) -> List<Reason> { @faults.map(fault => fault.reason) }
 
 test "each symptom has to last for its time" {
-  expect broken_for(14, _ => (120, 9)).symptoms() == []
-  expect broken_for(14, _ => (none, 0)).symptoms() == []
-  expect broken_for(15, _ => (none, 0)).symptoms() == [:silent]
-  expect broken_for(29, i => (120, 9 + i % 2)).symptoms() == []
-  expect broken_for(30, i => (120, 9 + i % 2)).symptoms() == [:stuck_speed]
-  expect broken_for(29, i => (120 + i % 2, 9)).symptoms() == []
-  expect broken_for(30, i => (120 + i % 2, 9)).symptoms() == [:stuck_count]
+  expect broken_for(14, _ => (120, 9)).reasons() == []
+  expect broken_for(14, _ => (none, 0)).reasons() == []
+  expect broken_for(15, _ => (none, 0)).reasons() == [:stuck(:silent)]
+  expect broken_for(29, i => (120, 9 + i % 2)).reasons() == []
+  expect broken_for(30, i => (120, 9 + i % 2)).reasons() == [:stuck(:stuck_speed)]
+  expect broken_for(29, i => (120 + i % 2, 9)).reasons() == []
+  expect broken_for(30, i => (120 + i % 2, 9)).reasons() == [:stuck(:stuck_count)]
 }
 
 test "a few long readings may agree by chance" {
-  expect broken_for(3, _ => (120, 9), 5 * minute).symptoms() == []
-  expect broken_for(4, _ => (120, 9), 5 * minute).symptoms() == [:frozen]
-  expect broken_for(11, i => (120, 9 + i % 2), 5 * minute).symptoms() == []
-  expect broken_for(12, i => (120, 9 + i % 2), 5 * minute).symptoms() == [:stuck_speed]
+  expect broken_for(3, _ => (120, 9), 5 * minute).reasons() == []
+  expect broken_for(4, _ => (120, 9), 5 * minute).reasons() == [:stuck(:frozen)]
+  expect broken_for(11, i => (120, 9 + i % 2), 5 * minute).reasons() == []
+  expect broken_for(12, i => (120, 9 + i % 2), 5 * minute).reasons() == [:stuck(:stuck_speed)]
 }
 
 test "blanks don't hide a stuck speed" {
-  expect broken_for(41, i => if i % 4 == 0 { (none, 0) } else { (120, 9) }).symptoms() == [:frozen]
-  expect broken_for(41, i => if i % 4 == 0 { (none, 0) } else { (120, 9 + i % 2) }).symptoms()
-    == [:stuck_speed]
+  expect broken_for(41, i => if i % 4 == 0 { (none, 0) } else { (120, 9) }).reasons()
+    == [:stuck(:frozen)]
+  expect broken_for(41, i => if i % 4 == 0 { (none, 0) } else { (120, 9 + i % 2) }).reasons()
+    == [:stuck(:stuck_speed)]
 }
 
 test "a long crawl isn't a fault" {
@@ -63,23 +64,58 @@ expect interval_of([]) is none
 test "lost rows don't hide a frozen sensor" {
   readings = [0, 1, 2, 14].map(at => Reading { time: at * minute, speed: 120, count: 9 })
   expect screen(Sensor { name: "A", position: 0, readings }).faults
-    == [Fault { symptom: :frozen, start: 0, end: 15 * minute }]
+    == [Fault { reason: :stuck(:frozen), start: 0, end: 15 * minute }]
+}
+
+// A healthy sensor with an interval of 100 s, and these gaps after its 30th reading.
+fn with_gaps(gaps: [Int]) -> Screened {
+  var readings = List<Reading>(), time = 0
+  for i, gap in List.filled(30, 100) + gaps + List.filled(30, 100) {
+    readings.push(Reading { time, speed: 700 + i % 7, count: 50 + i % 5 })
+    time += gap
+  }
+
+  screen(Sensor { name: "A", position: 0, readings })
+}
+
+test "an interval has changed after ten equal gaps that are off by over a tenth" {
+  expect with_gaps(List.filled(10, each(90, 110))).faults == []
+  expect with_gaps(List.filled(9, 20) + [21] + List.filled(9, 20)).faults == []
+
+  gap = each(89, 111)
+  sensor = with_gaps(List.filled(10, gap))
+  expect sensor.faults == [Fault { reason: :changed_interval, start: 3000, end: 3100 + 10 * gap }]
+  expect sensor.readings.size == 70 - 11
+}
+
+test "one reading can end a changed interval and begin another" {
+  expect with_gaps(List.filled(10, 20) + List.filled(10, 50)).faults
+      .map(fault => (fault.start, fault.end))
+    == [(3000, 3300), (3200, 3800)]
+}
+
+test "no reading is kept from the time that's reported for a changed interval" {
+  sensor = with_gaps(List.filled(10, 20) + [40, 60])
+  expect sensor.faults.map(fault => fault.end) == [3300]
+  expect sensor.readings[29..31].map(reading => Int(reading.time)) == [2900, 3300]
 }
 
 type Behavior = healthy | dead | no_speed | same_both | same_speed | same_count
 
-// Spells that end close to the rule's limits, with lost rows, blanks and a clock that wanders.
+// Spells that end close to the rules' limits, with lost rows, blanks, a clock that wanders and
+// readings that are longer or shorter than the rest.
 fn drawn_history(seed: u64) -> List<Reading> {
-  var rng = random.new(seed), readings = List<Reading>(), slot = 0
+  var rng = random.new(seed), readings = List<Reading>(), due = 0
   interval = [20, 47, 60, 150, 300, 900, 3600, 3601][rng.below(8)]
   for _ in 0..4 {
     behavior = Behavior.all[rng.below(Behavior.all.size)]
     size = [4, 12, 900 / interval, 1800 / interval][rng.below(4)] + rng.below(4) - 1
     (loses, blanks, wanders) = (rng.below(3) == 0, rng.below(3) == 0, rng.below(5) == 0)
+    percent = if rng.below(4) == 0 { [20, 89, 90, 110, 111, 200][rng.below(6)] } else { 100 }
     for _ in 0..size {
-      slot += 1
+      due += interval * percent / 100
       if loses and rng.below(3) == 0 { continue }
-      time = slot * interval + if wanders { rng.below(3) - 1 } else { 0 }
+      time = due + if wanders { rng.below(3) - 1 } else { 0 }
       var reading = Reading {
         time,
         speed: if behavior is :same_both | :same_speed { 120 } else { 120 + rng.below(4) },
@@ -128,35 +164,54 @@ fn plain_stuck_times(readings: [Reading], interval: Int) -> List<(Int, Int)> {
   times
 }
 
-test "screening drops just what a plain search finds stuck" (seed: u64) {
+// The same for stretches of equal gaps that aren't the interval.
+fn plain_changed_times(readings: [Reading], interval: Int) -> List<(Int, Int)> {
+  var times = List<(Int, Int)>()
+  for index, first in readings {
+    var gaps = Set<Int>()
+    for last in index + 1..readings.size {
+      gap = readings[last].time - readings[last - 1].time
+      gaps.add(gap)
+      if last - index >= 10 and gaps.size == 1 and not (9 * interval <= 10 * gap <= 11 * interval) {
+        times.push((first.time, readings[last].time + interval))
+      }
+    }
+  }
+
+  times
+}
+
+test "screening drops just what a plain search finds faulty" (seed: u64) {
   readings = drawn_history(seed)
   sensor = screen(Sensor { name: "A", position: 0, readings })
   expect sensor.interval.map(seconds => Int(seconds)) == plain_interval(readings)
 
-  stuck: List<(Int, Int)> =
-    plain_interval(readings).map(seconds => plain_stuck_times(readings, seconds)) else []
+  faulty: List<(Int, Int)> = plain_interval(readings)
+      .map(seconds => plain_stuck_times(readings, seconds) + plain_changed_times(readings, seconds))
+    else []
   expect sensor.readings
-    == readings.filter(reading => not stuck.any(((start, end)) => start <= reading.time < end))
-  expect sensor.faults.all(fault => stuck.has((fault.start, fault.end)))
+    == readings.filter(reading => not faulty.any(((start, end)) => start <= reading.time < end))
+  expect sensor.faults.all(fault => faulty.has((fault.start, fault.end)))
 
   // Each fault is reported once, in order of time.
   expect sensor.faults.map(fault => fault.start).is_sorted()
   expect Set.of(sensor.faults.map(fault => (fault.start, fault.end))).size == sensor.faults.size
 }
 
-test "the drawn histories have every symptom, and some have none" {
+test "the drawn histories have every kind of fault, and some have none" {
   found = List.filled_by(100, seed => {
-    screen(Sensor { name: "A", position: 0, readings: drawn_history(u64(seed)) }).symptoms()
+    screen(Sensor { name: "A", position: 0, readings: drawn_history(u64(seed)) }).reasons()
   })
 
   symptom = each(Symptom.all)
-  expect found.count(symptoms => symptoms.has(symptom)) >= 5
-  expect found.count(symptoms => symptoms.is_empty()) >= 5
+  expect found.count(reasons => reasons.has(:stuck(symptom))) >= 5
+  expect found.count(reasons => reasons.has(:changed_interval)) >= 5
+  expect found.count(reasons => reasons.is_empty()) >= 5
 }
 
 test "blanks don't hide a frozen sensor" {
   expect broken_for(28, i => if i % 10 == 9 { (none, 0) } else { (120, 31) }).faults
-    == [Fault { symptom: :frozen, start: 10 * minute, end: 38 * minute }]
+    == [Fault { reason: :stuck(:frozen), start: 10 * minute, end: 38 * minute }]
 }
 
 test "a sensor that counts vehicles but has stopped giving speeds is reported" {

@@ -41,7 +41,7 @@ test "a spell at another interval gives the true flow, or none and a fault" (see
   sensor = screening.screen(Sensor { name: "A", position: 0, readings })
   for reading in readings {
     match measured(sensor, reading.time) {
-      some(traffic) => expect 3600 <= traffic.flow <= 3600 + 3600 / usual
+      some(traffic) => expect 3600 <= traffic.flow <= 3600 + clock.hour.ceil_div(usual)
       none => expect sensor.faults.any(fault => fault.start <= reading.time < fault.end)
     }
   }
