@@ -338,3 +338,33 @@ test "ten longer gaps are a changed interval, and nine aren't" with scenarios {
        A at K1+000: changed interval 2027-01-08 07:10 to 07:31
     """)
 }
+
+test "a count of over 500 a minute is left out, and adds no delay" with scenarios {
+  var queued = ""
+  for minute in 0..20 {
+    rest = "2027-01-08 07:{minute.zero_pad(2)},{18 + minute % 5}"
+    count = 50 + minute % 3
+    queued.add("A,1,{rest},{if minute == 10 { 9999 } else { count }}\nB,1.6,{rest},{count}\n")
+  }
+
+  rows = [
+    queued,
+    busy("C,2.2", [(1, 20)]).replace("07:04,84,60", "07:04,84,501"),
+    busy("D,2.8", [(1, 20)]).replace("07:04,84,60", "07:04,84,500"),
+  ]
+  expect_report(rows, """
+    K1+000 to K2+900, 2027-01-08 07:00 to 07:20
+    4 sensors, with 0% of the map too far from a working one
+    1 jam cost 27 vehicle-hours
+
+    1. K1+750: 27 vehicle-hours
+       2027-01-08 07:00 to 07:20, up to 0.8 km long
+       Bottleneck near K1+750, between B and C
+       Tail reached K1+050 at 07:00, and may have gone farther
+       Worst crossing: 0.8 km in 2 min, joining at 07:00
+
+    Rejected readings
+       A at K1+000: 1 impossible reading
+       C at K2+200: 1 impossible reading
+    """)
+}
