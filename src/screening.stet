@@ -46,6 +46,12 @@ pub type Screened {
     every fault in @faults { reading.time < fault.start or reading.time >= fault.end }
   }
 
+  claim every reading in @readings { not counts_too_many(reading, @interval) }
+
+spec fn counts_too_many(reading: Reading, interval: Interval?) -> Bool {
+  interval is some(seconds) and 60 * reading.count > 500 * seconds
+}
+
 // A sensor is working within a minute of a trusted reading that has a speed.
 pub spec fn Screened.is_working(self, time: Int) -> Bool {
   @interval is some(length) and any reading in @readings {

@@ -1,3 +1,4 @@
+import random
 import ./sample
 import ./helpers { usual }
 import ./report
@@ -86,4 +87,29 @@ test "a part of the map says so wherever the whole one shows more" (
     got_clear = beyond is some(traffic) and traffic.speed >= usual.slow
     expect got_clear or words.contains("Worst crossing: at least")
   }
+}
+
+type Code = Int where 501 <= it <= 30_000
+
+test "an error code in a count is reported, and gives the map of a lost row" (
+  seed: u64,
+  code: Code,
+  has_speed: Bool,
+) {
+  var rng = random.new(seed), stations = roads.draw(seed)
+  (victim, time) = (rng.below(stations.size), 60 * rng.below(roads.minutes))
+  stations[victim].out = (0, 0)  // A code that's part of a fault is reported as that.
+
+  var coded = stations.map(station => station.sensor()), lost = copy coded
+  lost[victim].readings.retain(reading => reading.time != time)
+  for edit reading in coded[victim].readings {
+    if reading.time != time { continue }
+    reading = sensors.Reading { time, speed: if has_speed { 333 } else { none }, count: code }
+  }
+
+  settings = Settings { thresholds: usual, reach: 600 }
+  (found, expected) = (analyze(coded, [], settings), analyze(lost, [], settings))
+  expect found.field == expected.field
+  expect report.rejections(found.sensors[victim])
+    .any(line => line.ends_with("1 impossible reading"))
 }
