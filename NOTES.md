@@ -9,8 +9,6 @@
   reach, which may show it as free. Should zeros just beyond a queue count as a standstill?
 - Are readings ever longer than 10 minutes? With readings of 15, a passing wave seems to stand
   still, and is given a bottleneck. Asking a head to stand for longer would miss short real ones.
-- Which counts are error codes? Here 9,999 in a minute is believed, and can multiply a jam's delay.
-  The alternative is a limit on flow, which needs the number of lanes.
 - Should a long gap end a run of equal readings? Here two on each side of it are reported as one
   fault, and those four are dropped. Ending it would let a frozen sensor hide behind a poor link.
 - Should two queues that touch have a cause each? Here they're one jam, and all of its delay goes to
@@ -44,6 +42,8 @@
   until one interval after the last gap's end.
 - Every reading that begins during a fault is rejected. A changed interval that's wholly inside a
   stuck run is reported as that run alone.
+- After every other rejection, a reading that counts over 500 vehicles per minute of its sensor's
+  interval is left out, and reported among its impossible readings. A repeat of it counts once.
 - A sensor is working from a minute before a kept reading that has a speed until a minute after it.
 - Slow cells are connected if they share a side, so hatching cuts a jam in two. A region that lasts
   under 5 minutes isn't a jam, and its delay isn't counted.

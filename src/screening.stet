@@ -1,4 +1,4 @@
-// Rejects what a sensor says while it's faulty.
+// Rejects what a sensor says while it's faulty, and counts that no road could carry.
 part proofs/screening
 
 import ./clock { hour, minute }
@@ -20,6 +20,8 @@ pub table Symptom | description: Str  | min_seconds: Int | min_readings: Int {
 
 // Lost rows leave odd gaps too, but seldom this many equal ones in a row.
 const min_changed_gaps = 10
+
+const max_vehicles_per_minute = 500
 
 pub type Reason = stuck(Symptom) | changed_interval
 
@@ -151,8 +153,8 @@ spec fn Fault.is_real(self, readings: [Reading], interval: Int) -> Bool {
   }
 }
 
-// Nothing is made up, a reading is only dropped for a fault, and the faults are just the times when
-// the sensor was stuck or had changed its interval.
+// Nothing is made up, a reading is only dropped for a fault or as one more impossible row, and the
+// faults are just the times when the sensor was stuck or had changed its interval.
 pub spec fn Screened.is_screened_from(self, sensor: Sensor) -> Bool {
   @name == sensor.name
     and @position == sensor.position
@@ -161,13 +163,21 @@ pub spec fn Screened.is_screened_from(self, sensor: Sensor) -> Bool {
     }
     and every reading in @readings { sensor.readings.has(reading) }
     and every reading in sensor.readings {
-      @readings.has(reading) or any fault in @faults { fault.start <= reading.time < fault.end }
+      @readings.has(reading) or is_in_fault(reading, @faults) or counts_too_many(reading, @interval)
     }
+    and @impossible_rows
+      == sensor.impossible_rows + sensor.readings.count(
+        reading => not is_in_fault(reading, @faults) and counts_too_many(reading, @interval)
+      )
     and if @interval is some(seconds) {
       are_the_faults(@faults, sensor.readings, seconds)
     } else {
       @faults.size == 0
     }
+}
+
+spec fn is_in_fault(reading: Reading, faults: [Fault]) -> Bool {
+  any fault in faults { fault.start <= reading.time < fault.end }
 }
 
 spec fn are_the_faults(faults: [Fault], readings: [Reading], interval: Int) -> Bool {
@@ -187,9 +197,13 @@ pub fn screen(sensor: Sensor) -> Screened {
     []
   }
 
-  readings = sensor.readings.filter(
+  var readings = sensor.readings.filter(
     reading => not faults.any(fault => fault.start <= reading.time < fault.end)
   )
+
+  // This comes last, so that a sensor that's stuck on an error code is reported as stuck.
+  error_codes = readings.count(reading => has_error_code(reading, interval))
+  readings.retain(reading => not has_error_code(reading, interval))
 
   Screened {
     name: sensor.name,
@@ -197,8 +211,12 @@ pub fn screen(sensor: Sensor) -> Screened {
     interval,
     readings,
     faults,
-    impossible_rows: sensor.impossible_rows,
+    impossible_rows: sensor.impossible_rows + error_codes,
   }
+}
+
+fn has_error_code(reading: Reading, interval: Interval?) -> Bool {
+  interval is some(seconds) and reading.count * minute > max_vehicles_per_minute * seconds
 }
 
 // How many times one reading follows another by this many seconds.

@@ -51,6 +51,19 @@ test "a long crawl isn't a fault" {
   expect broken_for(180, i => (50 + i % 3, 9 + i % 2)).readings.size == 200
 }
 
+test "a reading may count 500 vehicles for each minute of the interval, and no more" {
+  (interval, most) = each((20, 166), (60, 500), (90, 750), (300, 2500))
+  expect broken_for(1, _ => (120, most), interval).readings.size == 200
+
+  sensor = broken_for(1, _ => (each(120, none), most + 1), interval)
+  expect (sensor.readings.size, sensor.impossible_rows) == (199, 1)
+}
+
+test "a sensor that's frozen on an error code is only reported as frozen" {
+  sensor = broken_for(15, _ => (120, 9999))
+  expect sensor.reasons() == [:stuck(:frozen)] and sensor.impossible_rows == 0
+}
+
 fn interval_of(times: [Int]) -> Interval? {
   usual_interval(times.map(time => Reading { time, speed: none, count: 0 }))
 }
