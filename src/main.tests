@@ -368,3 +368,15 @@ test "a count of over 500 a minute is left out, and adds no delay" with scenario
        C at K2+200: 1 impossible reading
     """)
 }
+
+test "readings of 15 minutes get a warning, and readings of 10 don't" with scenarios {
+  (spell, warning) = each(
+    ((15, 4), "\nReadings over 10 minutes long can hide delay and show false bottlenecks"),
+    ((10, 6), ""),
+  )
+  expect_report([busy("A,1", [(10, 6)]), busy("B,1.6", [spell])], """
+    K1+000 to K1+700, 2027-01-08 07:00 to 08:00
+    2 sensors, with 0% of the map too far from a working one{warning}
+    No jams were seen
+    """)
+}
