@@ -200,3 +200,22 @@ test "a cause and its rank can be seen wherever they are on the road" {
   found = long_road(each(0..60))
   check_causes(svg(found, ""), found)
 }
+
+test "the report and the picture warn of any sensor in use whose readings are long" {
+  (interval, is_long) =
+    each((60, false), (600, false), (601, true), (900, true), (3600, true), (3601, false))
+  odd_one = each(0..3)
+  found = study_of(List.filled_by(3, index => Sensor {
+    name: "S{index}",
+    position: 500 * index,
+    readings: List.filled_by(3, i => Reading {
+      time: i * if index == odd_one { interval } else { 300 },
+      speed: 750,
+      count: 50,
+    }),
+  }))
+
+  warning = "Readings over 10 minutes long can hide delay and show false bottlenecks"
+  expect report.text(found, "").contains("\n{warning}\n{report.total(found)}\n") == is_long
+  expect svg(found, "").contains(">{warning}</text>") == is_long
+}
