@@ -7,8 +7,6 @@
 - A count of zero may be an empty road, a dead sensor or a total standstill. Here it says nothing
   about speed, so a road that's blocked outright is hatched, or filled in from the sensors within
   reach, which may show it as free. Should zeros just beyond a queue count as a standstill?
-- Are readings ever longer than 10 minutes? With readings of 15, a passing wave seems to stand
-  still, and is given a bottleneck. Asking a head to stand for longer would miss short real ones.
 - Should a long gap end a run of equal readings? Here two on each side of it are reported as one
   fault, and those four are dropped. Ending it would let a frozen sensor hide behind a poor link.
 - Should two queues that touch have a cause each? Here they're one jam, and all of its delay goes to

@@ -10,7 +10,10 @@ import ./study { Jam, Study }
 import ./tails { Leg, Tail }
 
 pub fn text(study: Study, title: Str) -> Text {
-  var lines: List<Text> = [title, extent(study), coverage(study), total(study)]
+  var lines: List<Text> = [title, extent(study), coverage(study)]
+  if interval_warning(study) is some(warning) { lines.push(warning) }
+  lines.push(total(study))
+
   for index, jam in study.jams {
     lines += ["", "{index + 1}. {headline(study, jam)}: {vehicle_hours(jam.region.delay)}"]
     for line in details(study, jam) { lines.push("   {line}") }
@@ -37,6 +40,14 @@ pub fn coverage(study: Study) -> Text {
   percent = (100 * hatched).ceil_div(grid.columns * grid.rows)
   sensors = study.sensors.size.with_noun("sensor", "sensors")
   "{sensors}, with {percent}% of the map too far from a working one"
+}
+
+pub fn interval_warning(study: Study) -> Text? {
+  if not study.sensors.any(sensor => sensor.interval is some(seconds) and seconds > 10 * minute) {
+    return none
+  }
+
+  "Readings over 10 minutes long can hide delay and show false bottlenecks"
 }
 
 pub fn total(study: Study) -> Text {

@@ -43,10 +43,20 @@ fn ranking(study: Study) -> Html {
   others = study.jams.size - cards.size
   rest = if others > 0 { ", including {others} not listed here" } else { "" }
   """
+    {warnings(study)}
     <text class='heading' y='54'>Worst jams, by delay</text>
     <text class='faint' y='76'>{report.total(study)}{rest}.</text>
     {cards}
     """
+}
+
+fn warnings(study: Study) -> List<Html> {
+  var lines = List<Html>()
+  if report.interval_warning(study) is some(warning) {
+    lines.push("<text class='warning' x='{card_width}' y='24' text-anchor='end'>{warning}</text>\n")
+  }
+
+  lines
 }
 
 fn card(study: Study, index: Int, jam: Jam) -> Html {

@@ -3,6 +3,7 @@
   text { fill: #22262b }
   .title { font-size: 26px; font-weight: bold }
   .faint { fill: #646b73 }
+  .warning { fill: #b32430 }
   .rule { fill: none; stroke: #646b73 }
   .guide { stroke: #22262b; stroke-opacity: 0.2 }
   .sensor { fill: #22262b }
