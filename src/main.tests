@@ -380,3 +380,73 @@ test "readings of 15 minutes get a warning, and readings of 10 don't" with scena
     No jams were seen
     """)
 }
+
+fn closed_road() -> List<Text> {
+  [
+    busy("A,1", [(1, 20)]),
+    busy("B,1.6", [(1, 20)], (8, 16)),
+    busy("C,2.2", [(1, 20)], (5, 15)),
+    busy("D,2.9", [(1, 20)], (6, 14)),
+    busy("E,3.5", [(1, 20)]),
+  ]
+}
+
+test "a busy road that's closed for 10 minutes is reported" with scenarios {
+  expect_report(closed_road(), """
+    K1+000 to K3+600, 2027-01-08 07:00 to 07:20
+    5 sensors, with 4% of the map too far from a working one
+    No jams were seen
+
+    Road blocked or sensors down, so delay may be missing
+       B at K1+600 to D at K2+900: 2027-01-08 07:06 to 07:15
+    """)
+}
+
+test "a blockage needs neighbors that stop together for 3 minutes, after 150 vehicles"
+    with scenarios {
+  rows = [
+    busy("A,1", [(1, 14)], (3, 6)),
+    busy("B,1.5", [(1, 14)], (6, 10)),
+    busy("C,2", [(1, 14)], (7, 9)),
+    busy("D,2.5", [(1, 14)], (3, 9)),
+    "E,3,2027-01-08 07:00,80,50\nE,3,2027-01-08 07:01,81,49\nE,3,2027-01-08 07:02,82,50\n",
+    busy("E,3", [(1, 14)], (3, 9)).lines()[3..].join("\n") + "\n",
+    "F,3.5,2027-01-08 07:00,80,50\nF,3.5,2027-01-08 07:01,81,49\nF,3.5,2027-01-08 07:02,82,51\n",
+    busy("F,3.5", [(1, 14)], (3, 6)).lines()[3..].join("\n") + "\n",
+    busy("G,4", [(1, 14)], (5, 9)),
+  ]
+  expect_report(rows, """
+    K1+000 to K4+100, 2027-01-08 07:00 to 07:14
+    7 sensors, with 0% of the map too far from a working one
+    No jams were seen
+
+    Road blocked or sensors down, so delay may be missing
+       F at K3+500 to G at K4+000: 2027-01-08 07:05 to 07:06
+    """)
+}
+
+test "blockages are cut to the period, and reach past a sensor that isn't in use" with scenarios {
+  rows = [
+    busy("A,5", [(1, 40)], (5, 25)),
+    busy("X,4.7", [(1, 1)]),
+    busy("B,4.4", [(1, 40)], (6, 24)),
+    busy("C,3.8", [(1, 40)], (30, 38)),
+    busy("D,3.2", [(1, 40)], (31, 39)),
+  ]
+  options = " --direction decreasing --from 2027-01-08T07:10 --to 2027-01-08T07:35"
+  expected = """
+    K5+000 to K3+100, 2027-01-08 07:10 to 07:35
+    5 sensors, with 8% of the map too far from a working one
+    No jams were seen
+
+    Road blocked or sensors down, so delay may be missing
+       A at K5+000 to B at K4+400: 2027-01-08 07:10 to 07:24
+       C at K3+800 to D at K3+200: 2027-01-08 07:31 to 07:35
+
+    Rejected readings
+       A at K5+000: counted nothing 2027-01-08 07:05 to 07:25
+       X at K4+700: too few readings
+       B at K4+400: counted nothing 2027-01-08 07:06 to 07:24
+    """
+  expect_report(rows, expected, options)
+}
