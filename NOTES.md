@@ -4,9 +4,8 @@
 - SPEC.md gives no file format. The program reads CSV, for one carriageway at a time.
 - Is a sensor that sticks for an hour rejected for the whole day? Here it's rejected only while
   it's stuck.
-- A count of zero may be an empty road, a dead sensor or a total standstill. Here it says nothing
-  about speed, so a road that's blocked outright is hatched, or filled in from the sensors within
-  reach, which may show it as free. Should zeros just beyond a queue count as a standstill?
+- Does a count of over 500 a minute end a stop? Here it's left out like a lost row, so the stop goes
+  on. It does end a stuck run, since those are found first.
 - Should a long gap end a run of equal readings? Here two on each side of it are reported as one
   fault, and those four are dropped. Ending it would let a frozen sensor hide behind a poor link.
 - Should two queues that touch have a cause each? Here they're one jam, and all of its delay goes to
@@ -42,6 +41,12 @@
   stuck run is reported as that run alone.
 - After every other rejection, a reading that counts over 500 vehicles per minute of its sensor's
   interval is left out, and reported among its impossible readings. A repeat of it counts once.
+- A sensor is stopped during a run of zero counts, rejected or not, that lasts 3 minutes or more,
+  timed as a stuck run is, if its kept readings that began in the 15 minutes before counted 150
+  vehicles or more. Stops that overlap within the map's period, at neighbors among the sensors in
+  use, belong to one blockage.
+- A blockage is timed from the first to the last moment on the map when two of its neighbors were
+  both stopped. Blockages are listed by start, then by first sensor and then by last.
 - A sensor is working from a minute before a kept reading that has a speed until a minute after it.
 - Slow cells are connected if they share a side, so hatching cuts a jam in two. A region that lasts
   under 5 minutes isn't a jam, and its delay isn't counted.

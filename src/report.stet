@@ -1,5 +1,6 @@
 // Puts the findings into words.
 import printf
+import ./blockages { Area }
 import ./causes { Site }
 import ./clock { hour, minute }
 import ./grid { Cell }
@@ -13,6 +14,12 @@ pub fn text(study: Study, title: Str) -> Text {
   var lines: List<Text> = [title, extent(study), coverage(study)]
   if interval_warning(study) is some(warning) { lines.push(warning) }
   lines.push(total(study))
+
+  if not study.blockages.is_empty() {
+    lines += ["", "Road blocked or sensors down, so delay may be missing"]
+  }
+
+  for blockage in study.blockages { lines.push("   {where_and_when(study, blockage.bounds)}") }
 
   for index, jam in study.jams {
     lines += ["", "{index + 1}. {headline(study, jam)}: {vehicle_hours(jam.region.delay)}"]
@@ -54,6 +61,17 @@ pub fn total(study: Study) -> Text {
   if study.jams.is_empty() { return "No jams were seen" }
   delay = vehicle_hours(study.jams.sum(jam => jam.region.delay))
   "{study.jams.size.with_noun("jam", "jams")} cost {delay}"
+}
+
+fn where_and_when(study: Study, area: Area) -> Text {
+  ends = study.sensors.filter_map(
+    sensor => if sensor.position == area.upstream or sensor.position == area.downstream {
+      name_and_post(sensor)
+    } else {
+      none
+    }
+  )
+  "{ends.join(" to ")}: {clock.period(area.start, area.end)}"
 }
 
 pub fn vehicle_hours(delay: Int) -> Text {
@@ -152,5 +170,7 @@ pub fn rejections(sensor: Screened) -> List<Text> {
     reasons.push(sensor.impossible_rows.with_noun("impossible reading", "impossible readings"))
   }
 
-  reasons.map(reason => "{sensor.name} at {road.post(sensor.position)}: {reason}")
+  reasons.map(reason => "{name_and_post(sensor)}: {reason}")
 }
+
+fn name_and_post(sensor: Screened) -> Text { "{sensor.name} at {road.post(sensor.position)}" }

@@ -34,6 +34,13 @@ pub fn Reason.description(self) -> Str {
 
 pub data Fault { reason: Reason, start: Int, end: Int }
 
+// A busy road doesn't empty for this long, so either it's blocked or the sensor is down.
+const min_stop_seconds = 3 * minute
+const busy_seconds = 15 * minute
+const min_busy_vehicles = 150
+
+pub data Stop { start: Int, end: Int }
+
 // A sensor with only the readings that can be trusted. The map is made from these alone.
 pub type Screened {
   pub readonly name: Text,
@@ -42,6 +49,7 @@ pub type Screened {
   pub readonly readings: List<Reading>,
   pub readonly faults: List<Fault>,
   pub readonly impossible_rows: Int,
+  pub readonly stops: List<Stop>,  // in order of time
 }
   claim in_time_order(@readings)
   claim every reading in @readings {
@@ -197,13 +205,16 @@ pub fn screen(sensor: Sensor) -> Screened {
     []
   }
 
-  var readings = sensor.readings.filter(
-    reading => not faults.any(fault => fault.start <= reading.time < fault.end)
+  // An error code is left out like a lost row, unless it's already rejected as part of a fault.
+  possible = sensor.readings.filter(
+    reading => not has_error_code(reading, interval) or is_faulty(reading, faults)
   )
-
-  // This comes last, so that a sensor that's stuck on an error code is reported as stuck.
-  error_codes = readings.count(reading => has_error_code(reading, interval))
-  readings.retain(reading => not has_error_code(reading, interval))
+  readings = possible.filter(reading => not is_faulty(reading, faults))
+  stops: List<Stop> = if interval is some(seconds) {
+    find_stops(possible, readings, seconds)
+  } else {
+    []
+  }
 
   Screened {
     name: sensor.name,
@@ -211,12 +222,35 @@ pub fn screen(sensor: Sensor) -> Screened {
     interval,
     readings,
     faults,
-    impossible_rows: sensor.impossible_rows + error_codes,
+    impossible_rows: sensor.impossible_rows + sensor.readings.size - possible.size,
+    stops,
   }
+}
+
+fn is_faulty(reading: Reading, faults: [Fault]) -> Bool {
+  faults.any(fault => fault.start <= reading.time < fault.end)
 }
 
 fn has_error_code(reading: Reading, interval: Interval?) -> Bool {
   interval is some(seconds) and reading.count * minute > max_vehicles_per_minute * seconds
+}
+
+// A long run of zeros is rejected as a fault, so the runs are looked for in all that was sent.
+fn find_stops(sent: [Reading], kept: [Reading], interval: Interval) -> List<Stop> {
+  var stops = List<Stop>()
+  for run in Symptom.silent.runs_in(sent) {
+    if run.is_empty() { continue }
+    (start, end) = (run[0].time, run[run.size - 1].time + interval)
+    if end - start >= min_stop_seconds and was_busy(kept, start) { stops.push(Stop { start, end }) }
+  }
+
+  stops
+}
+
+fn was_busy(readings: [Reading], time: Int) -> Bool {
+  first = readings.partition_point(reading => reading.time < time - busy_seconds)
+  end = readings.partition_point(reading => reading.time < time)
+  readings[first..end].sum(reading => reading.count) >= min_busy_vehicles
 }
 
 // How many times one reading follows another by this many seconds.

@@ -1,4 +1,5 @@
 // Runs the whole analysis, from readings to findings.
+import ./blockages { Blockage }
 import ./causes { Cause, Site }
 import ./interchanges { Interchange }
 import ./clock { Time }
@@ -28,6 +29,7 @@ pub type Study {
   pub readonly interchanges: List<Interchange>,
   pub readonly field: Field,
   pub readonly jams: List<Jam>,
+  pub readonly blockages: List<Blockage>,
 }
   claim @field.is_hatched_beyond(@settings.reach, @sensors)
   claim are_the_lasting_regions(@jams, @field, @settings.thresholds)
@@ -109,7 +111,8 @@ pub fn analyze(raw: [Sensor], interchanges: [Interchange], settings: Settings) -
   screened = raw.map(screening.screen)
   speeds = field.fill(screened, grid_for(screened, settings), settings.reach)
   jams = find_jams(speeds, settings.thresholds)
-  Study { settings, sensors: screened, interchanges, field: speeds, jams }
+  blocked = blockages.find(screened, speeds.grid)
+  Study { settings, sensors: screened, interchanges, field: speeds, jams, blockages: blocked }
 }
 
 fn find_jams(speeds: Field, thresholds: Thresholds) -> List<Jam> {

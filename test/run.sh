@@ -31,6 +31,7 @@ expect_text out usage
 expect_exit 0 "$PROGRAM" sample demo
 expect_exit 0 "$PROGRAM" report demo/readings.csv --interchanges demo/interchanges.csv
 expect_text out 'S22 at K19+300: frozen 2027-01-08 06:00 to 08:00'
+expect_text out 'S05 at K3+400 to S06 at K4+100: 2027-01-08 10:00 to 11:00'
 
 # This is the extract in README.md.
 cat > expected <<'END'
@@ -42,7 +43,7 @@ cat > expected <<'END'
    Tail drew back 0.5 km in 16 min, at 1.9 km/h
    Worst crossing: 9.0 km in 31 min, joining at 08:33
 END
-sed -n 6,12p out | diff expected -
+sed -n 9,15p out | diff expected -
 
 expect_exit 0 "$PROGRAM" draw demo/readings.csv --interchanges demo/interchanges.csv -o map.svg
 expect_text map.svg '4 jams cost 2,620 vehicle-hours'
