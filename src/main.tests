@@ -450,3 +450,23 @@ test "blockages are cut to the period, and reach past a sensor that isn't in use
     """
   expect_report(rows, expected, options)
 }
+
+test "a busy road that's closed for 10 minutes isn't drawn as free" with scenarios {
+  with_tool(() => {
+    write_file("r.csv", "sensor,km,time,speed,count\n" + closed_road().join(""))
+    picture = run_command("draw r.csv").stdout
+    (map, legend) = picture.cut_text("id='legend'")
+    expect map.contains(">1 blockage, so delay may be missing<")
+
+    // These are B to C from 07:08 to 07:15, and C to D from 07:06 to 07:14.
+    expect viewer.between(map, "class='blocked' d='", "'")
+      == "M616 673.23L980 673.23L980 502.46L616 502.46z"
+        + "M512 502.46L928 502.46L928 303.23L512 303.23z"
+    expect legend is some(keys)
+      and keys.contains("class='blocked'")
+      and keys.contains(">Road blocked or sensors down<")
+
+    // The cars of 07:06 to 07:14 meet it.
+    expect map.count("dy='-5'>≈") == 5
+  })
+}
