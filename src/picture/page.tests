@@ -1,3 +1,4 @@
+import ../closures
 import ../grid { Cell }
 import ../helpers { usual }
 import ../roads
@@ -218,4 +219,50 @@ test "the report and the picture warn of any sensor in use whose readings are lo
   warning = "Readings over 10 minutes long can hide delay and show false bottlenecks"
   expect report.text(found, "").contains("\n{warning}\n{report.total(found)}\n") == is_long
   expect svg(found, "").contains(">{warning}</text>") == is_long
+}
+
+test "just the road between stopped neighbors is marked, under the jams, and counted" (seed: u64) {
+  readings = closures.draw(seed)
+  found = closures.study_of(readings, seed)
+  (picture, map) = (svg(found, ""), plot.Plot { grid: found.field.grid })
+  expected = closures.closures_in(readings, map.grid).map(closure => {
+    (left, right) = (map.x_at(closure.start), map.x_at(closure.end))
+    bottom = map.y_at(readings[closure.sensors.0].position)
+    top = map.y_at(readings[closure.sensors.1].position)
+    corners: List<(F64, F64)> = [(left, bottom), (right, bottom), (right, top), (left, top)]
+    corners
+  })
+
+  marks = viewer.blocked_in(picture)
+  expect marks.size == expected.size and expected.all(corners => marks.has(corners))
+  expect viewer.between(picture, "url(#unknown)", "id='jams'").contains("class='blocked'")
+
+  count = closures.blockages_in(readings, map.grid).size
+  expect picture.contains(">{count.with_noun("blockage", "blockages")}, ") == (count > 0)
+}
+
+test "a journey is dotted just in hatched or blocked cells, and its time says so" (seed: u64) {
+  readings = closures.draw(seed)
+  found = closures.study_of(readings, seed)
+  (picture, area) = (svg(found, ""), found.field.grid)
+  (hatching, blocked) = (viewer.hatching_in(picture), closures.closures_in(readings, area))
+  for journey in viewer.sample_journeys_in(picture) {
+    for step in journey.steps {
+      // The page is rounded to 0.01 px, which could put a step along a cell's side in either cell.
+      (across, up) = (step.end.0 - step.start.0, step.start.1 - step.end.1)
+      if min(across, up) < 0.05 { continue }
+
+      cell = hatching.cell_under((step.start.0 + across / 2.0, step.end.1 + up / 2.0))
+      is_blocked = blocked.any(
+        closure => closure.start <= area.time(cell.column) < closure.end
+          and readings[closure.sensors.0].position < area.position(cell.row + 1)
+          and area.position(cell.row) < readings[closure.sensors.1].position
+      )
+      expect step.is_dotted == (is_blocked or hatching.cells.has(cell))
+    }
+
+    if journey.time is some(time) {
+      expect time.starts_with("≈") == journey.steps.any(step => step.is_dotted)
+    }
+  }
 }

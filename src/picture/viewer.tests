@@ -76,3 +76,32 @@ pub fn badge_in(picture: Str, rank: Int) -> (F64, F64)? {
   badge = try badges.lines().first_where(line => line.contains(">{rank}</text>"))
   points_in(between(badge, "translate(", ")"))[0]
 }
+
+// The four corners of each mark for a blockage.
+pub fn blocked_in(picture: Str) -> List<List<(F64, F64)>> {
+  path = between(picture.cut_text("id='legend'").0, "class='blocked' d='", "'")
+  path.split('z').filter(part => not part.is_empty()).map(part => points_in(part))
+}
+
+pub data Step { start: (F64, F64), end: (F64, F64), is_dotted: Bool }
+
+// `time` is the label where the car arrives, if it has one.
+pub data DrawnJourney { steps: List<Step>, time: Text? }
+
+pub fn sample_journeys_in(picture: Str) -> List<DrawnJourney> {
+  between(picture, "<g id='journeys'>", "<g id='crossings'").split_text("<g>")[1..].map(group => {
+    var steps = List<Step>()
+    for tag in group.split('<').filter(tag => tag.contains("class='journey")) {
+      points = points_in(between(tag, " d='", "'"))
+      for i in 1..points.size {
+        steps.push(Step {
+          start: points[i - 1],
+          end: points[i],
+          is_dotted: tag.contains("guessed"),
+        })
+      }
+    }
+
+    DrawnJourney { steps, time: group.cut_text("dy='-5'>").1.map(rest => Text(rest.cut('<').0)) }
+  })
+}
