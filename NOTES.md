@@ -19,6 +19,7 @@
 5. What a sensor says while it's stuck never reaches the map. Nor does any other rejected reading
    give it a speed or a flow, and every rejection is reported.
 6. No jam is ranked above one that caused more delay.
+7. Road between two stopped neighbors is never shown or reported as simply free.
 
 ## Other rules
 - A cell is 100 m by 30 s. A map of over 100 million cells is refused, since that's usually a
@@ -61,7 +62,8 @@
 - A tail that touches hatching or the map's edge "may have gone farther", and a worst crossing that
   runs into either is given as "at least". Delay is only counted where it was seen.
 - A sample journey sets off at each labeled time. A car crosses hatching at the free speed, where
-  its line is dotted, and a sample journey's time is then marked "≈".
+  its line is dotted, and a sample journey's time is then marked "≈". The same dots and mark go with
+  any cell that has road between two stopped neighbors, though the car keeps that cell's speed.
 - A map of more than a day shades groups of columns by their mean speed. Its hatching and its jams
   stay exact.
 - Interchanges beyond the first and last sensors aren't drawn.

@@ -1,4 +1,4 @@
-// What's drawn over the speeds: outlines, tails, bottlenecks and journeys.
+// What's drawn over the speeds: blockages, outlines, tails, bottlenecks and journeys.
 import markup
 import ../grid { Cell }
 import ../journeys { Journey, Point, cell_mm, cell_ms }
@@ -23,10 +23,32 @@ pub fn draw(study: Study, listed: Size) -> Html {
   }
 
   """
+    {blocked_road(study)}
     <g id='jams'>{study.jams.map(jam => jam_marks(map, jam))}</g>
     <g id='journeys'>{sample_journeys(study)}</g>
     <g id='crossings' class='worst'>{worst.map(jam => track(study, jam.worst_crossing))}</g>
     <g id='badges'>{badges}</g>
+    """
+}
+
+// The speeds show between the dots. The border keeps a mark visible even if it's under a pixel
+// wide.
+fn blocked_road(study: Study) -> Html {
+  map = Plot { grid: study.field.grid }
+  var path = ""
+  for blockage in study.blockages {
+    for part in blockage.parts {
+      (left, right) = (map.x_at(part.start), map.x_at(part.end))
+      (bottom, top) = (map.y_at(part.upstream), map.y_at(part.downstream))
+      path.add(line([(left, bottom), (right, bottom), (right, top), (left, top)]) + "z")
+    }
+  }
+
+  """
+    <pattern id='dots' width='10' height='10' patternUnits='userSpaceOnUse'>
+      <circle cx='5' cy='5' r='1.8' fill='#8a3ffc'/>
+    </pattern>
+    <path class='blocked' d='{path}'/>
     """
 }
 
@@ -85,8 +107,7 @@ fn sample_journeys(study: Study) -> List<Html> {
 
     (x, y) = place(map, journey.end())
     if journey.end().cell().row == map.grid.rows and x - last_label_x >= label_width {
-      driven = journey.points[..journey.points.size - 1]
-      about = if driven.any(point => is_hatched(study, point)) { "≈" } else { "" }
+      about = if guessed_steps(study, journey).has(true) { "≈" } else { "" }
       parts.push(
         "<text class='arrival' x='{x}' y='{y}' dy='-5'>{about}{report.minutes(journey.seconds())}</text>\n"
       )
@@ -97,15 +118,13 @@ fn sample_journeys(study: Study) -> List<Html> {
   parts
 }
 
-// The journey's line is dotted where it crosses hatching, since its speed there is a guess.
+// The journey's line is dotted where its speed is a guess.
 fn track(study: Study, journey: Journey) -> Html {
   map = Plot { grid: study.field.grid }
   var parts = List<Html>(), start = 0
-  for run in journey.points[..journey.points.size - 1].chunks_by(
-    point => is_hatched(study, point)
-  ) {
+  for run in guessed_steps(study, journey).chunks_by(is_guessed => is_guessed) {
     path = line(journey.points[start..start + run.size + 1].map(point => place(map, point)))
-    class = if is_hatched(study, run[0]) { "journey guessed" } else { "journey" }
+    class = if run[0] { "journey guessed" } else { "journey" }
     parts.push("<path class='halo' d='{path}'/><path class='{class}' d='{path}'/>")
     start += run.size
   }
@@ -113,7 +132,26 @@ fn track(study: Study, journey: Journey) -> Html {
   "<g>{parts}</g>\n"
 }
 
-fn is_hatched(study: Study, point: Point) -> Bool { study.field.at(point.cell()) is none }
+// For each cell that the car crosses, whether it's hatched or has any blocked road in it.
+fn guessed_steps(study: Study, journey: Journey) -> List<Bool> {
+  grid = study.field.grid
+  cells = journey.points[..journey.points.size - 1].map(point => point.cell())
+  var guessed = cells.map(cell => study.field.at(cell) is none)
+  for blockage in study.blockages {
+    for part in blockage.parts {
+      // A car never goes back, so it enters and leaves each part at most once.
+      enters = cells.partition_point(
+        cell => cell.column < grid.column_at(part.start) or cell.row < grid.row_at(part.upstream)
+      )
+      leaves = cells.partition_point(
+        cell => grid.time(cell.column) < part.end and grid.position(cell.row) < part.downstream
+      )
+      for step in enters..leaves { guessed[step] = true }
+    }
+  }
+
+  guessed
+}
 
 fn place(map: Plot, point: Point) -> (F64, F64) {
   (map.x(F64(point.ms) / F64(cell_ms)), map.y(F64(point.mm) / F64(cell_mm)))

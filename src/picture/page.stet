@@ -56,6 +56,11 @@ fn warnings(study: Study) -> List<Html> {
     lines.push("<text class='warning' x='{card_width}' y='24' text-anchor='end'>{warning}</text>\n")
   }
 
+  if not study.blockages.is_empty() {
+    count = study.blockages.size.with_noun("blockage", "blockages")
+    lines.push("<text class='warning' y='94'>{count}, so delay may be missing</text>\n")
+  }
+
   lines
 }
 
@@ -92,6 +97,10 @@ fn legend(study: Study) -> List<Html> {
     (
       "<rect x='-12' y='-7' width='24' height='14' fill='url(#hatch)'/>",
       "No working sensor in {study.settings.reach} m",
+    ),
+    (
+      "<rect class='blocked' x='-12' y='-7' width='24' height='14'/>",
+      "Road blocked or sensors down",
     ),
   ]
 

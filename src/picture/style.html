@@ -12,6 +12,7 @@
   .name { font-size: 15px; font-weight: bold }
   .badge circle { fill: #22262b; stroke: #fff; stroke-width: 1.5 }
   .badge text { fill: #fff; font-size: 14px; font-weight: bold; text-anchor: middle }
+  .blocked { fill: url(#dots); stroke: #8a3ffc; stroke-width: 1.5 }
   .outline { fill: none; stroke: #22262b; stroke-width: 1.2; stroke-linecap: square }
   .tail { fill: none; stroke: #0b7fe0; stroke-width: 3; stroke-linejoin: round; stroke-linecap: round }
   .cause { fill: #22262b; stroke: #fff; stroke-width: 1.2 }
