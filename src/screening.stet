@@ -1,7 +1,7 @@
 // Rejects what a sensor says while it's faulty, and counts that no road could carry.
 part proofs/screening
 
-import ./clock { hour, minute }
+import ./clock { Time, hour, minute }
 import ./road { Position }
 import ./sensors { Reading, Sensor, in_time_order }
 
@@ -49,14 +49,26 @@ pub type Screened {
   pub readonly readings: List<Reading>,
   pub readonly faults: List<Fault>,
   pub readonly impossible_rows: Int,
-  pub readonly stops: List<Stop>,  // in order of time
+  pub readonly stops: List<Stop>,
 }
-  claim in_time_order(@readings)
+  claim in_time_order(@readings) and are_in_order(@stops)
   claim every reading in @readings {
     every fault in @faults { reading.time < fault.start or reading.time >= fault.end }
   }
 
   claim every reading in @readings { not counts_too_many(reading, @interval) }
+
+spec fn are_in_order(stops: [Stop]) -> Bool {
+  every j in 0..stops.size {
+    every i in 0..j {
+      stops[i].start < stops[j].start and stops[i].end < stops[j].end
+    }
+  }
+}
+
+pub spec fn Screened.is_stopped(self, time: Int) -> Bool {
+  any stop in @stops { stop.start <= time < stop.end }
+}
 
 spec fn counts_too_many(reading: Reading, interval: Interval?) -> Bool {
   interval is some(seconds) and 60 * reading.count > 500 * seconds
@@ -162,7 +174,8 @@ spec fn Fault.is_real(self, readings: [Reading], interval: Int) -> Bool {
 }
 
 // Nothing is made up, a reading is only dropped for a fault or as one more impossible row, and the
-// faults are just the times when the sensor was stuck or had changed its interval.
+// faults are just the times when the sensor was stuck or had changed its interval. The stops are
+// just the times when it was stopped.
 pub spec fn Screened.is_screened_from(self, sensor: Sensor) -> Bool {
   @name == sensor.name
     and @position == sensor.position
@@ -178,9 +191,13 @@ pub spec fn Screened.is_screened_from(self, sensor: Sensor) -> Bool {
         reading => not is_in_fault(reading, @faults) and counts_too_many(reading, @interval)
       )
     and if @interval is some(seconds) {
+      sent = sensor.readings.filter(
+        reading => not counts_too_many(reading, @interval) or is_in_fault(reading, @faults)
+      )
       are_the_faults(@faults, sensor.readings, seconds)
+        and are_the_stops(@stops, sent, @readings, seconds, sent.size)
     } else {
-      @faults.size == 0
+      @faults.size == 0 and @stops.size == 0
     }
 }
 
@@ -235,21 +252,87 @@ fn has_error_code(reading: Reading, interval: Interval?) -> Bool {
   interval is some(seconds) and reading.count * minute > max_vehicles_per_minute * seconds
 }
 
+// NOTES.md's rule for when the sensor is stopped during the run of zeros `first..=last`.
+spec fn shows_stop(sent: [Reading], kept: [Reading], first: Int, last: Int, interval: Int) -> Bool {
+  Symptom.silent.persists(sent, first, last)
+    and (first == 0 or sent[first - 1].count > 0)
+    and (last + 1 == sent.size or sent[last + 1].count > 0)
+    and sent[last].time + interval - sent[first].time >= 3 * 60
+    and counted_before(kept, sent[first].time) >= 150
+}
+
+spec fn counted_before(readings: [Reading], time: Int) -> Int {
+  readings.sum(reading => if time - 15 * 60 <= reading.time < time {
+    Int(reading.count)
+  } else {
+    0
+  })
+}
+
+// The stops are just those that are shown by runs that end before `end`.
+spec fn are_the_stops(
+  stops: [Stop],
+  sent: [Reading],
+  kept: [Reading],
+  interval: Int,
+  end: Int,
+) -> Bool {
+  every last in 0..min(end, sent.size) {
+    every first in 0..=last {
+      if shows_stop(sent, kept, first, last, interval) {
+        any stop in stops {
+          stop.start == sent[first].time and stop.end == sent[last].time + interval
+        }
+      }
+    }
+  }
+    and every stop in stops {
+      any last in 0..min(end, sent.size) {
+        any first in 0..=last {
+          shows_stop(sent, kept, first, last, interval)
+            and stop.start == sent[first].time
+            and stop.end == sent[last].time + interval
+        }
+      }
+    }
+}
+
 // A long run of zeros is rejected as a fault, so the runs are looked for in all that was sent.
 fn find_stops(sent: [Reading], kept: [Reading], interval: Interval) -> List<Stop> {
-  var stops = List<Stop>()
-  for run in Symptom.silent.runs_in(sent) {
-    if run.is_empty() { continue }
-    (start, end) = (run[0].time, run[run.size - 1].time + interval)
-    if end - start >= min_stop_seconds and was_busy(kept, start) { stops.push(Stop { start, end }) }
+  proved require in_time_order(sent) and in_time_order(kept)
+  claim are_the_stops(result, sent, kept, interval, sent.size)
+  claim are_in_order(result)
+
+  var stops = List<Stop>(), first = 0
+  for last, reading in sent {
+    invariant 0 <= first <= last and (first == last or last < sent.size)
+    invariant first == last or Symptom.silent.persists(sent, first, last)
+    invariant first == 0 or first == sent.size or sent[first - 1].count > 0 or sent[first].count > 0
+    invariant are_the_stops(stops, sent, kept, interval, first)
+    invariant are_in_order(stops)
+
+    if reading.count == 0 and sent.get(last + 1)?.count == 0 { continue }
+    (start, end) = (sent[first].time, reading.time + interval)
+    if reading.count == 0 and end - start >= min_stop_seconds and was_busy(kept, start) {
+      stops.push(Stop { start, end })
+    }
+
+    first = last + 1
   }
 
   stops
 }
 
-fn was_busy(readings: [Reading], time: Int) -> Bool {
+fn was_busy(readings: [Reading], time: Time) -> Bool {
+  proved require in_time_order(readings)
+  claim result == (counted_before(readings, time) >= 150)
+
   first = readings.partition_point(reading => reading.time < time - busy_seconds)
   end = readings.partition_point(reading => reading.time < time)
+  prove readings == readings[..first] + readings[first..end] + readings[end..]
+  prove counted_before(readings[..first], time) == 0 and counted_before(readings[end..], time) == 0
+  prove counted_before(readings[first..end], time)
+    == readings[first..end].sum(reading => reading.count)
   readings[first..end].sum(reading => reading.count) >= min_busy_vehicles
 }
 

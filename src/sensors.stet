@@ -27,13 +27,17 @@ pub spec fn in_time_order(readings: [Reading]) -> Bool {
   }
 }
 
+pub spec fn in_road_order(sensors: [Sensor]) -> Bool {
+  every i in 1..sensors.size { sensors[i - 1].position < sensors[i].position }
+}
+
 data Row { sensor: Text, km: Text, time: Text, speed: F64?, count: Int? }
 Row is csv.Csv
 
 // Returns the sensors in the order that traffic passes them. Rows may come in any order.
 pub fn parse(text: Str, direction: Direction) -> List<Sensor> {
   claim if succeeds {
-    every sensor in result { in_time_order(sensor.readings) }
+    in_road_order(result) and every sensor in result { in_time_order(sensor.readings) }
   }
 
   var by_name = Map<Text, Sensor>()

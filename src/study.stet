@@ -10,7 +10,7 @@ import ./journeys { Journey }
 import ./regions { Region, Thresholds, is_lasting, is_whole_region }
 import ./road
 import ./screening { Screened }
-import ./sensors { Sensor, in_time_order }
+import ./sensors { Sensor, in_road_order, in_time_order }
 import ./tails { Tail }
 
 pub data Settings {
@@ -36,6 +36,7 @@ pub type Study {
   claim counts_delay_once(@jams, @field, @settings.thresholds)
   claim has_worst_first(@jams)
   claim every jam in @jams { blames_only_what_was_seen(jam, @field, @sensors) }
+  claim blockages.misses_none(@blockages, @sensors, @field.grid)
 
 // No lasting slow region is split, joined to another or left out, and nothing else is a jam.
 spec fn are_the_lasting_regions(jams: [Jam], speeds: Field, thresholds: Thresholds) -> Bool {
@@ -93,6 +94,7 @@ spec fn Settings.includes(self, time: Int) -> Bool {
 }
 
 pub fn analyze(raw: [Sensor], interchanges: [Interchange], settings: Settings) -> Study {
+  proved require in_road_order(raw)
   proved require every sensor in raw { in_time_order(sensor.readings) }
   claim if succeeds {
     result.settings == settings and result.interchanges == interchanges

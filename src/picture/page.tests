@@ -91,7 +91,9 @@ fn sensor_with(post: Post, period: Period, spells: [Spell]) -> Sensor {
 }
 
 test "any readings can be drawn and reported" (road: Map<Post, (Period, [Spell; 4])>) {
-  readings = road.map((post, history) => sensor_with(post, history.0, history.1))
+  readings = road
+    .map((post, history) => sensor_with(post, history.0, history.1))
+    .sorted_by(sensor => sensor.position)
   found = study.analyze(readings, [], Settings { thresholds: usual, reach: 500 }) catch e {
     expect e.message == "no sensor has enough readings"
     return
