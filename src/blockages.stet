@@ -58,13 +58,9 @@ data Overlap { upstream: Stop, downstream: Stop, area: Area }
 pub fn find(sensors: [Screened], grid: Grid) -> List<Blockage> {
   claim misses_none(result, sensors, grid)
 
-  overlaps = all_overlaps(sensors, grid)
-  blockages = linked(overlaps).map(blockage_of)
-  prove every overlap in overlaps {
-    any blockage in blockages { blockage.parts.has(overlap.area) }
-  }
-
-  blockages.sorted_by(each => (each.bounds.start, each.bounds.upstream, each.bounds.downstream))
+  linked(all_overlaps(sensors, grid))
+    .map(blockage_of)
+    .sorted_by(each => (each.bounds.start, each.bounds.upstream, each.bounds.downstream))
 }
 
 fn all_overlaps(sensors: [Screened], grid: Grid) -> List<Overlap> {
@@ -79,13 +75,6 @@ fn all_overlaps(sensors: [Screened], grid: Grid) -> List<Overlap> {
   var overlaps = List<Overlap>(), previous: Size? = none
   for index, sensor in sensors {
     invariant previous == sensors[..index].find_last_where(each => each.interval is not none)
-    invariant every second in 0..index {
-      every first in 0..second {
-        if are_neighbors(sensors, first, second) {
-          has_every_overlap(overlaps, sensors[first], sensors[second], grid)
-        }
-      }
-    }
 
     if sensor.interval is none { continue }
     if previous is some(before) { overlaps += overlaps_of(sensors[before], sensor, grid) }

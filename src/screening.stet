@@ -305,11 +305,10 @@ fn find_stops(sent: [Reading], kept: [Reading], interval: Interval) -> List<Stop
 
   var stops = List<Stop>(), first = 0
   for last, reading in sent {
-    invariant 0 <= first <= last and (first == last or last < sent.size)
+    // The readings before `first` are settled, and any since then are one run of zeros.
+    invariant are_the_stops(stops, sent, kept, interval, first)
     invariant first == last or Symptom.silent.persists(sent, first, last)
     invariant first == 0 or first == sent.size or sent[first - 1].count > 0 or sent[first].count > 0
-    invariant are_the_stops(stops, sent, kept, interval, first)
-    invariant are_in_order(stops)
 
     if reading.count == 0 and sent.get(last + 1)?.count == 0 { continue }
     (start, end) = (sent[first].time, reading.time + interval)
@@ -329,10 +328,6 @@ fn was_busy(readings: [Reading], time: Time) -> Bool {
 
   first = readings.partition_point(reading => reading.time < time - busy_seconds)
   end = readings.partition_point(reading => reading.time < time)
-  prove readings == readings[..first] + readings[first..end] + readings[end..]
-  prove counted_before(readings[..first], time) == 0 and counted_before(readings[end..], time) == 0
-  prove counted_before(readings[first..end], time)
-    == readings[first..end].sum(reading => reading.count)
   readings[first..end].sum(reading => reading.count) >= min_busy_vehicles
 }
 
@@ -397,13 +392,11 @@ fn interval_changes(readings: [Reading], interval: Interval) -> List<Fault> {
 
   var faults = List<Fault>(), first = 0
   for last in 1..readings.size {
-    invariant 0 <= first < last and (last < readings.size or first == last - 1)
     invariant every i in first + 1..last { gap_before(readings, i) == gap_before(readings, last) }
     invariant first == 0
       or last >= readings.size
       or gap_before(readings, first) != gap_before(readings, last)
     invariant has_every_change(faults, readings, interval, first + 1)
-    invariant every fault in faults { fault.is_real(readings, interval) }
 
     gap = readings[last].time - readings[last - 1].time
     if last + 1 < readings.size and readings[last + 1].time - readings[last].time == gap {
