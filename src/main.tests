@@ -470,3 +470,20 @@ test "a busy road that's closed for 10 minutes isn't drawn as free" with scenari
     expect map.count("dy='-5'>≈") == 5
   })
 }
+
+test "blockages that start together are listed as traffic passes them" with scenarios {
+  rows = ["A,1", "B,2", "C,3", "D,4", "E,5"].map(
+    sensor => busy(sensor, [(1, 12)], if sensor == "C,3" { (0, 0) } else { (5, 9) })
+  )
+  (direction, first, second) = each(
+    ("increasing", "A at K1+000 to B at K2+000", "D at K4+000 to E at K5+000"),
+    ("decreasing", "E at K5+000 to D at K4+000", "B at K2+000 to A at K1+000"),
+  )
+
+  with_tool(() => {
+    write_file("r.csv", "sensor,km,time,speed,count\n" + rows.join(""))
+    period = "2027-01-08 07:05 to 07:09"
+    expect run_command("report r.csv --direction {direction}").stdout
+      .ends_with("missing\n   {first}: {period}\n   {second}: {period}\n")
+  })
+}

@@ -246,3 +246,15 @@ test "15 minutes with no news of the speed are rejected, whatever fills them" (s
   expect sensor.readings.size == 200 - size
   expect sensor.readings.all(reading => reading.speed is some(speed) and speed >= 700)
 }
+
+test "an error code doesn't end a stop, and a vehicle does" {
+  (count, stops) = each((9999, 1), (1, 2))
+  sensor = broken_for(7, i => if i == 13 { (120, count) } else { (none, 0) })
+  expect sensor.stops.size == stops
+  expect (sensor.stops[0].start, sensor.stops[stops - 1].end) == (10 * minute, 17 * minute)
+}
+
+test "rejected readings don't make a road busy" {
+  expect broken_for(20, i => if i < 25 { (120, 60) } else { (none, 0) }).stops == []
+  expect broken_for(20, i => if i < 25 { (120 + i, 9999) } else { (none, 0) }).stops == []
+}

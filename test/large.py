@@ -1,5 +1,6 @@
 #!/usr/bin/env python3
-"""Runs the built program on a week of a 100 km road, with a planted jam every morning.
+"""Runs the built program on a week of a 100 km road, with a planted jam every morning
+and a blockage every evening.
 
 An argument sets another number of days. 34 is the most that fits on one map.
 """
@@ -22,6 +23,11 @@ def is_jammed(post, hour):
     return bottleneck - 10_000 * (3 - abs(hour - 10)) < post < bottleneck
 
 
+def is_blocked(post, minute):
+    """Ten sensors count nothing from 20:00 to 20:10."""
+    return posts[40] <= post <= posts[49] and 20 * 60 <= minute < 20 * 60 + 10
+
+
 def run(*arguments):
     return subprocess.run(
         [os.environ["PROGRAM"], *arguments], check=True, stdout=subprocess.PIPE, encoding="utf-8"
@@ -35,7 +41,8 @@ with open("large.csv", "w") as file:
         for post in posts:
             mean = 20 if is_jammed(post, minute % 1440 / 60) else 60
             speed = mean + noise.uniform(-1, 1)
-            file.write(f"S{post},{post / 1000},{time},{speed:.1f},{49 + minute % 3}\n")
+            count = 0 if is_blocked(post, minute % 1440) else 49 + minute % 3
+            file.write(f"S{post},{post / 1000},{time},{speed:.1f},{count}\n")
 
 report = run("report", "large.csv")
 delays = re.findall(r"^\d+\. .*: ([\d,]+) vehicle-hours", report, re.M)
@@ -50,5 +57,9 @@ assert all(14.5 / 15 < int(each.replace(",", "")) / exact_delay <= 1 for each in
 assert all(int(before) < bottleneck < int(after) for before, after in gaps), report
 assert all(abs(float(speed) - 10) <= 0.2 for speed in tail_speeds), report
 
+blockages = re.findall(r"^   S(\d+) at \S+ to S(\d+) at \S+ \S+ (.*)", report, re.M)
+assert blockages == [(str(posts[40]), str(posts[49]), "20:00 to 20:10")] * days, report
+
 picture = ElementTree.fromstring(run("draw", "large.csv"))
 assert len(picture.findall("*[@id='jams']/*[@class='outline']")) == days
+assert picture.find("*[@class='blocked']").get("d").count("z") == 9 * days
