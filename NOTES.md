@@ -42,6 +42,7 @@
   stuck run is reported as that run alone.
 - After every other rejection, a reading that counts over 500 vehicles per minute of its sensor's
   interval is left out, and reported among its impossible readings. A repeat of it counts once.
+  If that leaves nothing to map, the file is refused for that reason.
 - A sensor is stopped during a run of zero counts, rejected or not, that lasts 3 minutes or more,
   timed as a stuck run is, if its kept readings that began in the 15 minutes before counted 150
   vehicles or more. Stops that overlap within the map's period, at neighbors among the sensors in

@@ -487,3 +487,13 @@ test "blockages that start together are listed as traffic passes them" with scen
       .ends_with("missing\n   {first}: {period}\n   {second}: {period}\n")
   })
 }
+
+test "a file whose every count is left out is refused for that reason" with scenarios {
+  with_tool(() => {
+    write_file("hourly.csv", (quiet_road + "\n").replace("\n", "00\n").replace("count00", "count"))
+    expect run_command("report hourly.csv") == CommandResult {
+      exit_code: 1,
+      stderr: "jams: hourly.csv: every usable sensor counts over 500 vehicles a minute\n",
+    }
+  })
+}

@@ -21,7 +21,7 @@ pub table Symptom | description: Str  | min_seconds: Int | min_readings: Int {
 // Lost rows leave odd gaps too, but seldom this many equal ones in a row.
 const min_changed_gaps = 10
 
-const max_vehicles_per_minute = 500
+pub const max_vehicles_per_minute = 500
 
 pub type Reason = stuck(Symptom) | changed_interval
 

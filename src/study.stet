@@ -164,7 +164,7 @@ fn grid_for(sensors: [Screened], settings: Settings) -> Grid {
 
   times = sensors.flat_map(outer_times)
   (some(earliest), some(latest)) = (times.min(), times.max())
-    else fail BadInput { message: "no sensor has enough readings" }
+    else fail BadInput { message: why_nothing_is_left(sensors) }
 
   start = max(earliest, settings.since else earliest)
   end = min(latest, settings.until else latest)
@@ -180,6 +180,13 @@ fn grid_for(sensors: [Screened], settings: Settings) -> Grid {
       message: "{extent} is too much for one map: choose a part with --from and --to",
     }
   }
+}
+
+// There's no report to list the rejections in. A sensor in use that has neither a kept reading nor
+// a fault must have lost them all for their counts.
+fn why_nothing_is_left(sensors: [Screened]) -> Text {
+  if sensors.all(sensor => sensor.interval is none) { return "no sensor has enough readings" }
+  "every usable sensor counts over {screening.max_vehicles_per_minute} vehicles a minute"
 }
 
 // Times that include the first and the last for which the sensor reported.

@@ -3,6 +3,7 @@ import ../grid { Cell }
 import ../helpers { usual }
 import ../roads
 import ../sample
+import ../screening
 import ../sensors { Reading, Sensor, Speed }
 import ../study { Settings }
 import ./viewer
@@ -95,7 +96,15 @@ test "any readings can be drawn and reported" (road: Map<Post, (Period, [Spell; 
     .map((post, history) => sensor_with(post, history.0, history.1))
     .sorted_by(sensor => sensor.position)
   found = study.analyze(readings, [], Settings { thresholds: usual, reach: 500 }) catch e {
-    expect e.message == "no sensor has enough readings"
+    is_any_usable = readings.any(sensor => screening.screen(sensor).interval is not none)
+    expect e.message
+      == if is_any_usable {
+        "every usable sensor counts over 500 vehicles a minute"
+      } else {
+        "no sensor has enough readings"
+      }
+
+    expect not is_any_usable or readings.all(sensor => screening.screen(sensor).readings.size < 2)
     return
   }
 
