@@ -1,15 +1,8 @@
 # Notes
 
 ## Open questions
-- SPEC.md gives no file format. The program reads CSV, for one carriageway at a time.
-- Is a sensor that sticks for an hour rejected for the whole day? Here it's rejected only while
-  it's stuck.
 - Does a count of over 500 a minute end a stop? Here it's left out like a lost row, so the stop goes
   on. It does end a stuck run, since those are found first.
-- Should a long gap end a run of equal readings? Here two on each side of it are reported as one
-  fault, and those four are dropped. Ending it would let a frozen sensor hide behind a poor link.
-- Should two queues that touch have a cause each? Here they're one jam, and all of its delay goes to
-  the place where its farthest head stood longest, even if that queue was the smaller.
 
 ## Rules that must always hold
 1. Each slow cell belongs to at most one jam, so no delay is counted twice.
@@ -34,7 +27,8 @@
 - A sensor is stuck if it counts nothing, gives no speed, or repeats both its speed and its count,
   for 15 minutes and 4 readings, or repeats either one for 30 minutes and 12 readings. The time runs
   from the start of the first to the end of the last, including any lost rows. A reading with no
-  speed doesn't end a run in which the speed repeats, or count as one of its readings.
+  speed doesn't end a run in which the speed repeats, or count as one of its readings. Lost rows
+  don't end a run, however many there are. The sensor is rejected only while it's faulty.
 - A sensor has changed its interval if 10 or more gaps in a row are equal, and differ from its
   interval by over a tenth of it. That fault is timed as a stuck run is, from the first gap's start
   until one interval after the last gap's end.
