@@ -96,15 +96,15 @@ test "any readings can be drawn and reported" (road: Map<Post, (Period, [Spell; 
     .map((post, history) => sensor_with(post, history.0, history.1))
     .sorted_by(sensor => sensor.position)
   found = study.analyze(readings, [], Settings { thresholds: usual, reach: 500 }) catch e {
-    is_any_usable = readings.any(sensor => screening.screen(sensor).interval is not none)
+    usable = readings.map(screening.screen).filter(sensor => sensor.interval is not none)
+    expect usable.all(sensor => sensor.readings.is_empty() and sensor.impossible_rows > 0)
     expect e.message
-      == if is_any_usable {
-        "every usable sensor counts over 500 vehicles a minute"
-      } else {
+      == if usable.is_empty() {
         "no sensor has enough readings"
+      } else {
+        "every usable sensor counts over 500 vehicles a minute"
       }
 
-    expect not is_any_usable or readings.all(sensor => screening.screen(sensor).readings.size < 2)
     return
   }
 
