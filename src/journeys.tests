@@ -28,15 +28,32 @@ test "the worst crossing is that of the car that meets the longest queue" {
   expect (journey.meters(), journey.seconds()) == (300, 108)
 }
 
-test "a journey matches a car that moves a little every millisecond" (patch: helpers.Patch) {
+// Follows a car that moves a little every millisecond.
+fn check_journey(patch: helpers.Patch) {
   var meters = 0.0, ms = 0
   for point in whole_road(helpers.field_of(patch), free_speed, 0).points {
     while ms < point.ms and meters < 600.0 {
       row = (meters / 100.0).floor().to_int() else panic("it's finite")
-      meters += F64(patch[ms / 30_000][row].speed_kmh else 80) / 3600.0
+      speed = F64(patch[ms / 30_000][row].speed_kmh else 80) / 3600.0
+      next = F64(patch[ms / 30_000][min(row + 1, 5)].speed_kmh else 80) / 3600.0
+
+      // The part of the millisecond that's spent in the next row is driven at that row's speed.
+      share = min((100.0 * F64(row + 1) - meters) / speed, 1.0)
+      meters += share * speed + (1.0 - share) * next
       ms += 1
     }
 
     expect meters.is_near(F64(point.mm) / 1000.0, 1.0)
   }
+}
+
+test "a journey matches a car that moves a little every millisecond" (patch: helpers.Patch) {
+  check_journey(patch)
+}
+
+test "a journey stays true where each fast cell multiplies a small error" {
+  var patch: helpers.Patch = [[:jammed; 6]; 6]
+  patch[0][0] = :heavy
+  for (column, row) in [(0, 1), (2, 4), (3, 5)] { patch[column][row] = :free }
+  check_journey(patch)
 }
