@@ -1,8 +1,9 @@
 # Notes
 
 ## Open questions
-- Does a count of over 500 a minute end a stop? Here it's left out like a lost row, so the stop goes
-  on. It does end a stuck run, since those are found first.
+- Should a place's typical starting time go around midnight? The ticket asks for the median time of
+  day, so starts at 23:50, 23:55, 00:05 and 00:10 give 00:10, and a place that jams as often in the
+  evening as in the morning is judged by its mornings.
 
 ## Rules that must always hold
 1. Each slow cell belongs to at most one jam, so no delay is counted twice.
@@ -11,8 +12,10 @@
 4. A sample journey never moves backward in distance or time.
 5. What a sensor says while it's stuck never reaches the map. Nor does any other rejected reading
    give it a speed or a flow, and every rejection is reported.
-6. No jam is ranked above one that caused more delay.
+6. No jam or place is ranked above one that caused more delay.
 7. Road between two stopped neighbors is never shown or reported as simply free.
+8. `bottlenecks` counts every jam's delay exactly once: at one place within its gap, or as not seen.
+9. A day when a place wasn't watched is never counted or shown as clear.
 
 ## Other rules
 - A cell is 100 m by 30 s. A map of over 100 million cells is refused, since that's usually a
@@ -36,7 +39,8 @@
   stuck run is reported as that run alone.
 - After every other rejection, a reading that counts over 500 vehicles per minute of its sensor's
   interval is left out, and reported among its impossible readings. A repeat of it counts once.
-  If that leaves nothing to map, the file is refused for that reason.
+  If that leaves nothing to map, the file is refused for that reason. Like a lost row, such a count
+  doesn't end a stop. It does end a stuck run, since those are found first.
 - A sensor is stopped during a run of zero counts, rejected or not, that lasts 3 minutes or more,
   timed as a stuck run is, if its kept readings that began in the 15 minutes before counted 150
   vehicles or more. Stops that overlap within the map's period, at neighbors among the sensors in
@@ -62,5 +66,18 @@
 - A map of more than a day shades groups of columns by their mean speed. Its hatching and its jams
   stay exact.
 - Interchanges beyond the first and last sensors aren't drawn.
+- Places can overlap, if neither gap encloses the other. Ties between places, for a rank or for a
+  wider gap's jams, go to the one whose first sensor traffic passes first.
+- Of two jams with the same delay, the worse is the one that `report` lists first, which is the
+  earlier. A place's days and typical jam take in its jams from wider gaps, but its name doesn't.
+- Delays are added before they're rounded. Shares are rounded to the nearest, halves up, so they
+  needn't add up to 100%. If no jam has any delay, every share is 0%.
+- Only a date that the map covers some of can be watched. Whether a place's sensors are working is
+  judged at the middle of each 30 s, as hatching is. Its road is blocked where the picture marks it,
+  so a blockage that only reaches one of its sensors doesn't count.
+- The CSV's lines end in LF. A name that a spreadsheet would run as a formula gets a `'` before it.
+  The warnings are worded as in the report, and go to standard error even with `-o`.
+- The calendar's shades divide the range from nothing to the worst day that it shows into equal
+  steps. Its weekends are Saturday and Sunday, whatever the holidays. Beyond a year it gets wider.
 - `-o` refuses to overwrite an input. `sample` replaces readings.csv and interchanges.csv in its
   folder.
