@@ -158,6 +158,11 @@ pub fn Study.interchange_at(self, site: Site) -> Interchange? {
     .min_by(interchange => (interchange.position - estimate).abs())
 }
 
+// Takes a position that came from one of the sensors, as those of a site do.
+pub fn Study.sensor_at(self, position: Int) -> read Screened {
+  @sensors.first_where(sensor => sensor.position == position) else panic("a sensor is there")
+}
+
 // The map takes in stuck sensors too, so that what's missing shows as hatching.
 fn grid_for(sensors: [Screened], settings: Settings) -> Grid {
   claim if succeeds { takes_in_everything(result, sensors, settings) }
