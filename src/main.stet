@@ -2,6 +2,7 @@
 import cli
 import io
 import system
+import ./bottlenecks
 import ./clock { Time }
 import ./input { BadInput }
 import ./interchanges { Interchange }
@@ -15,9 +16,10 @@ import ./study { Settings, Study }
 
 // Finds the traffic jams in an expressway's sensor readings.
 type Command =
-  | draw(readings: cli.File, Options)    // draw the map as SVG
+  | draw(readings: cli.File, Options)  // draw the map as SVG
   | report(readings: cli.File, Options)  // list every jam, and the rejected readings
-  | sample(folder: cli.File)             // make up a morning's data, to try the other commands on
+  | bottlenecks(readings: cli.File, Options)  // rank the places that jam, over many days
+  | sample(folder: cli.File)  // make up a morning's data, to try the other commands on
 
 Command is cli.Cli
 
@@ -117,6 +119,8 @@ fn run(command: Command) {
       write(options.out?.path(), page.svg(analyze(readings, options), options.title))
     :report(readings, options) =>
       write(options.out?.path(), report.text(analyze(readings, options), options.title))
+    :bottlenecks(readings, options) =>
+      write(options.out?.path(), bottlenecks.text(analyze(readings, options), options.title))
   }
 }
 

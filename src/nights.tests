@@ -38,11 +38,13 @@ pub fn draw(seed: u64) -> Study {
         if outage.affects(index, at) { continue }
         (time, noise) = (night * day + at * minute, at.floor_mod(2))
         speed = if queues.any(queue => queue.affects(index, at)) { 120 } else { 750 }
-        sensor.readings.push(if closures.any(closure => closure.affects(index, at)) {
-          Reading { time, speed: none, count: 0 }
-        } else {
-          Reading { time, speed: speed + noise, count: 50 + noise }
-        })
+        sensor.readings.push(
+          if closures.any(closure => closure.affects(index, at)) {
+            Reading { time, speed: none, count: 0 }
+          } else {
+            Reading { time, speed: speed + noise, count: 50 + noise }
+          }
+        )
       }
     }
   }

@@ -11,6 +11,17 @@ import ./study { Jam, Study }
 import ./tails { Leg, Tail }
 
 pub fn text(study: Study, title: Str) -> Text {
+  var lines = List<Text>()
+  for index, jam in study.jams {
+    lines += ["", "{index + 1}. {headline(study, jam)}: {vehicle_hours(jam.region.delay)}"]
+    for line in details(study, jam) { lines.push("   {line}") }
+  }
+
+  around(lines, study, title)
+}
+
+// Puts the heading and the warnings before the lines of a ranking, and the rejections after them.
+pub fn around(ranking: [Text], study: Study, title: Str) -> Text {
   var lines: List<Text> = [title, extent(study), coverage(study)]
   if interval_warning(study) is some(warning) { lines.push(warning) }
   lines.push(total(study))
@@ -21,10 +32,7 @@ pub fn text(study: Study, title: Str) -> Text {
 
   for blockage in study.blockages { lines.push("   {where_and_when(study, blockage.bounds)}") }
 
-  for index, jam in study.jams {
-    lines += ["", "{index + 1}. {headline(study, jam)}: {vehicle_hours(jam.region.delay)}"]
-    for line in details(study, jam) { lines.push("   {line}") }
-  }
+  lines.extend(ranking)
 
   rejected = study.sensors.flat_map(rejections)
   if not rejected.is_empty() { lines += ["", "Rejected readings"] }
@@ -90,7 +98,7 @@ pub fn headline(study: Study, jam: Jam) -> Text {
   }
 }
 
-fn place(study: Study, site: Site) -> Text {
+pub fn place(study: Study, site: Site) -> Text {
   study.interchange_at(site)?.name else road.post(site.estimate(study.field.grid))
 }
 

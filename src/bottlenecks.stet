@@ -1,0 +1,61 @@
+// Puts the ranking of places into words.
+import ./clock
+import ./days
+import ./places { Episode, Place }
+import ./report
+import ./study { Study }
+
+pub fn text(study: Study, title: Str) -> Text {
+  ranking = places.in_study(study)
+  var lines = List<Text>()
+  for index, place in ranking.places {
+    lines += ["", "{index + 1}. {name(study, place)}: {cost(study, place.delay())}"]
+    for line in details(study, place) { lines.push("   {line}") }
+  }
+
+  if unseen(study, ranking.unseen) is some(line) { lines += ["", line] }
+  report.around(lines, study, title)
+}
+
+fn name(study: Study, place: Place) -> Text { report.place(study, place.worst_site()) }
+
+fn sensor_names(study: Study, place: Place) -> (Text, Text) {
+  (study.sensor_at(place.gap.upstream).name, study.sensor_at(place.gap.downstream).name)
+}
+
+fn details(study: Study, place: Place) -> List<Text> {
+  (upstream, downstream) = sensor_names(study, place)
+  from_wider = place.jams.size - place.own_jams().size
+  including = if from_wider > 0 {
+    ", including {from_wider.with_commas()} from a wider gap"
+  } else {
+    ""
+  }
+
+  history = days.history(study, place)
+  (worst, delay) = history.worst_day()
+  [
+    "{place.jams.size.with_noun("jam", "jams")} between {upstream} and {downstream}{including}",
+    "Days jammed: {history.jammed_days()} of {history.watched_days()} watched, {history.kind().description}",
+    "Typical jam: from {clock.hours_and_minutes(history.typical.time_of_day)}, for {report.minutes(history.typical.seconds)}",
+    "Worst day: {clock.date(days.dates(study.field.grid)[worst])}, {report.vehicle_hours(delay)}",
+  ]
+}
+
+fn unseen(study: Study, jams: [Episode]) -> Text? {
+  if jams.is_empty() { return none }
+  "Cause not seen: {cost(study, places.total_delay(jams))}, in {jams.size.with_noun("jam", "jams")}"
+}
+
+fn cost(study: Study, delay: Int) -> Text {
+  share = percent(delay, study.jams.sum(jam => jam.region.delay))
+  "{report.vehicle_hours(delay)}, {share}% of the delay"
+}
+
+// A jam may have no delay, if it's barely slow and nearly empty.
+fn percent(part: Int, whole: Int) -> Int {
+  if whole == 0 { 0 } else { (200 * part + whole) / (2 * whole) }
+}
+
+expect [percent(1, 200), percent(1, 201), percent(5, 200), percent(7, 7)] == [1, 0, 3, 100]
+expect percent(0, 0) == 0
