@@ -1,6 +1,7 @@
-// Puts the ranking of places into words.
+// Puts the ranking of places into words, and into a table for a spreadsheet.
+import csv
 import ./clock
-import ./days
+import ./days { Day }
 import ./places { Episode, Place }
 import ./report
 import ./study { Study }
@@ -15,6 +16,49 @@ pub fn text(study: Study, title: Str) -> Text {
 
   if unseen(study, ranking.unseen) is some(line) { lines += ["", line] }
   report.around(lines, study, title)
+}
+
+pub fn spreadsheet(study: Study) -> Text {
+  ranking = places.in_study(study)
+  dates = days.dates(study.field.grid)
+  var sheet = csv.Writer.for_people(',', line_ending: :lf)
+  header: List<Text> = ["rank", "place", "upstream", "downstream", "kind", "jams", "vehicle_hours"]
+  sheet.write_row(header + dates.map(clock.date))
+
+  for index, place in ranking.places {
+    (upstream, downstream) = sensor_names(study, place)
+    history = days.history(study, place)
+    labels: List<Text> = [
+      "{index + 1}",
+      name(study, place),
+      upstream,
+      downstream,
+      history.kind().description,
+    ]
+    sheet.write_row(labels + totals(place.jams) + history.days.map(cell_of))
+  }
+
+  if not ranking.unseen.is_empty() {
+    labels: List<Text> = ["", "Cause not seen", "", "", ""]
+    daily = dates.map(
+      midnight => days.delay_on(midnight, ranking.unseen).map(report.hours_to_a_tenth) else ""
+    )
+    sheet.write_row(labels + totals(ranking.unseen) + daily)
+  }
+
+  "\u{feff}{sheet.take_text()}"  // Without this mark, Excel garbles Chinese names.
+}
+
+fn totals(jams: [Episode]) -> List<Text> {
+  ["{jams.size}", report.hours_to_a_tenth(places.total_delay(jams))]
+}
+
+fn cell_of(day: Day) -> Text {
+  match day {
+    :jammed(delay) => report.hours_to_a_tenth(delay)
+    :clear => "0.0"
+    :unwatched => ""
+  }
 }
 
 fn name(study: Study, place: Place) -> Text { report.place(study, place.worst_site()) }

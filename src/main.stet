@@ -18,7 +18,7 @@ import ./study { Settings, Study }
 type Command =
   | draw(readings: cli.File, Options)  // draw the map as SVG
   | report(readings: cli.File, Options)  // list every jam, and the rejected readings
-  | bottlenecks(readings: cli.File, Options)  // rank the places that jam, over many days
+  | bottlenecks(readings: cli.File, Options, Output)  // rank the places that jam, over many days
   | sample(folder: cli.File)  // make up a morning's data, to try the other commands on
 
 Command is cli.Cli
@@ -42,6 +42,14 @@ type TimeText = Text where clock.parse(it) is not none, "should look like 2027-0
 Options is cli.Cli {
   since as "--from TIME", until as "--to TIME", out as "-o --out", direction as "--direction"
 }
+
+data Output {
+  format: Format = :text,  // a report, or a table for a spreadsheet
+}
+
+type Format = text | csv
+
+Output is cli.Cli { format as "--format" }
 
 data Failure { exit_code: u8, message: Text }
 
@@ -112,6 +120,17 @@ fn save_sample(folder: Path) {
   write("{folder}/interchanges.csv", sample.interchanges_csv())
 }
 
+fn write_bottlenecks(found: Study, options: Options, format: Format) {
+  out = options.out?.path()
+  match format {
+    :text => write(out, bottlenecks.text(found, options.title))
+    :csv => {
+      write(out, bottlenecks.spreadsheet(found))
+      for line in report.warnings(found) { io.print_error(line) }
+    }
+  }
+}
+
 fn run(command: Command) {
   match command {
     :sample(folder) => save_sample(folder.path())
@@ -119,8 +138,8 @@ fn run(command: Command) {
       write(options.out?.path(), page.svg(analyze(readings, options), options.title))
     :report(readings, options) =>
       write(options.out?.path(), report.text(analyze(readings, options), options.title))
-    :bottlenecks(readings, options) =>
-      write(options.out?.path(), bottlenecks.text(analyze(readings, options), options.title))
+    :bottlenecks(readings, options, output) =>
+      write_bottlenecks(analyze(readings, options), options, output.format)
   }
 }
 

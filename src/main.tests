@@ -1,4 +1,5 @@
 // These tests run the real main on a simulated machine.
+import csv
 import server/scenarios { CommandResult, read_file, run_command, write_file }
 import ./grid { Cell }
 import ./picture/viewer
@@ -646,5 +647,73 @@ test "bottlenecks fails as report does, and has its words around the ranking" wi
     }
 
     expect run_command("bottlenecks quiet.csv --slow 90").exit_code == 2
+  })
+}
+
+const csv_header = "\u{feff}rank,place,upstream,downstream,kind,jams,vehicle_hours"
+
+test "the spreadsheet leaves unwatched days empty, and ends with the causes not seen"
+    with scenarios {
+  expected = """
+    {csv_header},2027-01-04,2027-01-05,2027-01-06,2027-01-07,2027-01-08,2027-01-09
+    1,"Jinhe, north",C,D,recurring,2,71.5,28.1,43.4,0.0,,,0.0
+    2,K2+550,D,E,one-off,1,1.7,0.0,,1.7,,,0.0
+    ,Cause not seen,,,,1,35.9,,,,35.9,,
+
+    """
+  expect bottlenecks_of(weeks.readings(weeks.outages), " --format csv", `"Jinhe, north",2`)
+    == CommandResult { stdout: expected }
+}
+
+test "a quiet road's spreadsheet has only its header" with scenarios {
+  expect bottlenecks_of(weeks.readings(weeks.quiet), " --format csv")
+    == CommandResult { stdout: "{csv_header},2027-01-04,2027-01-05\n" }
+}
+
+test "a name is written as it is, unless a spreadsheet would run it" with scenarios {
+  name = each("望海桥", "G4 (north)", "=1+1")
+  row = bottlenecks_of(weeks.readings(weeks.closure), " --format csv", "{name},1").stdout.lines()[1]
+  rest = "B,C,one-off,1,7.0,7.0,,0.0,0.0,0.0"
+  if name == "=1+1" {
+    // The writer may quote every cell in such a row.
+    expect csv.rows(row, ',') == csv.rows("1,'=1+1,{rest}", ',')
+  } else {
+    expect row == "1,{name},{rest}"
+  }
+}
+
+test "the spreadsheet's warnings go to standard error, even if it's saved" with scenarios {
+  rows = [
+    busy("A,1", [(15, 4)]),
+    busy("B,1.6", [(1, 60)], (5, 25)),
+    busy("C,2", [(1, 60)], (5, 25)),
+  ]
+  sheet = "{csv_header},2027-01-08\n"
+  stderr = """
+    Readings over 10 minutes long can hide delay and show false bottlenecks
+    Road blocked or sensors down, so delay may be missing
+       B at K1+600 to C at K2+000: 2027-01-08 07:05 to 07:25
+
+    """
+  with_tool(() => {
+    write_file("r.csv", "sensor,km,time,speed,count\n" + rows.join(""))
+    expect run_command("bottlenecks r.csv --format csv") == CommandResult { stdout: sheet, stderr }
+    expect run_command("bottlenecks r.csv --format csv -o out.csv") == CommandResult { stderr }
+    expect read_file("out.csv") == sheet
+  })
+}
+
+test "only bottlenecks takes a format, and only one that it knows" with scenarios {
+  with_tool(() => {
+    write_file("r.csv", weeks.readings(weeks.quiet))
+    expect run_command("bottlenecks r.csv --format text") == run_command("bottlenecks r.csv")
+    outcome = run_command(
+      each(
+        "bottlenecks r.csv --format xlsx",
+        "report r.csv --format text",
+        "draw r.csv --format svg",
+      )
+    )
+    expect outcome.exit_code == 2 and outcome.stdout == "" and outcome.stderr.contains("--format")
   })
 }

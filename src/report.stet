@@ -26,18 +26,26 @@ pub fn around(ranking: [Text], study: Study, title: Str) -> Text {
   if interval_warning(study) is some(warning) { lines.push(warning) }
   lines.push(total(study))
 
-  if not study.blockages.is_empty() {
-    lines += ["", "Road blocked or sensors down, so delay may be missing"]
-  }
-
-  for blockage in study.blockages { lines.push("   {where_and_when(study, blockage.bounds)}") }
-
+  if not study.blockages.is_empty() { lines += [""] + blockage_lines(study) }
   lines.extend(ranking)
 
   rejected = study.sensors.flat_map(rejections)
   if not rejected.is_empty() { lines += ["", "Rejected readings"] }
   for line in rejected { lines.push("   {line}") }
   lines.map(line => "{printf.replace_control_chars(line)}\n").join("")
+}
+
+// The report's warnings alone, for an output that has no room for them.
+pub fn warnings(study: Study) -> List<Text> {
+  var lines = List<Text>()
+  if interval_warning(study) is some(warning) { lines.push(warning) }
+  if not study.blockages.is_empty() { lines += blockage_lines(study) }
+  lines.map(line => printf.replace_control_chars(line))
+}
+
+fn blockage_lines(study: Study) -> List<Text> {
+  heading: List<Text> = ["Road blocked or sensors down, so delay may be missing"]
+  heading + study.blockages.map(blockage => "   {where_and_when(study, blockage.bounds)}")
 }
 
 pub fn extent(study: Study) -> Text {
@@ -83,12 +91,11 @@ fn where_and_when(study: Study, area: Area) -> Text {
 }
 
 pub fn vehicle_hours(delay: Int) -> Text {
-  if delay < 10 * hour {
-    return "{(F64(delay) / F64(hour)).to_fixed(1)} vehicle-hours"
-  }
-
+  if delay < 10 * hour { return "{hours_to_a_tenth(delay)} vehicle-hours" }
   "{((delay + hour / 2) / hour).with_commas()} vehicle-hours"
 }
+
+pub fn hours_to_a_tenth(delay: Int) -> Text { (F64(delay) / F64(hour)).to_fixed(1) }
 
 pub fn headline(study: Study, jam: Jam) -> Text {
   match jam.cause {
