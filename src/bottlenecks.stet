@@ -61,9 +61,9 @@ fn cell_of(day: Day) -> Text {
   }
 }
 
-fn name(study: Study, place: Place) -> Text { report.place(study, place.worst_site()) }
+pub fn name(study: Study, place: Place) -> Text { report.place(study, place.worst_site()) }
 
-fn sensor_names(study: Study, place: Place) -> (Text, Text) {
+pub fn sensor_names(study: Study, place: Place) -> (Text, Text) {
   (study.sensor_at(place.gap.upstream).name, study.sensor_at(place.gap.downstream).name)
 }
 
@@ -86,12 +86,12 @@ fn details(study: Study, place: Place) -> List<Text> {
   ]
 }
 
-fn unseen(study: Study, jams: [Episode]) -> Text? {
+pub fn unseen(study: Study, jams: [Episode]) -> Text? {
   if jams.is_empty() { return none }
   "Cause not seen: {cost(study, places.total_delay(jams))}, in {jams.size.with_noun("jam", "jams")}"
 }
 
-fn cost(study: Study, delay: Int) -> Text {
+pub fn cost(study: Study, delay: Int) -> Text {
   share = percent(delay, study.jams.sum(jam => jam.region.delay))
   "{report.vehicle_hours(delay)}, {share}% of the delay"
 }

@@ -6,6 +6,7 @@ import ./bottlenecks
 import ./clock { Time }
 import ./input { BadInput }
 import ./interchanges { Interchange }
+import ./picture/calendar
 import ./picture/page
 import ./regions { Thresholds }
 import ./report
@@ -44,10 +45,10 @@ Options is cli.Cli {
 }
 
 data Output {
-  format: Format = :text,  // a report, or a table for a spreadsheet
+  format: Format = :text,  // a report, a table for a spreadsheet, or a calendar
 }
 
-type Format = text | csv
+type Format = text | csv | svg
 
 Output is cli.Cli { format as "--format" }
 
@@ -128,6 +129,7 @@ fn write_bottlenecks(found: Study, options: Options, format: Format) {
       write(out, bottlenecks.spreadsheet(found))
       for line in report.warnings(found) { io.print_error(line) }
     }
+    :svg => write(out, calendar.svg(found, options.title))
   }
 }
 

@@ -717,3 +717,9 @@ test "only bottlenecks takes a format, and only one that it knows" with scenario
     expect outcome.exit_code == 2 and outcome.stdout == "" and outcome.stderr.contains("--format")
   })
 }
+
+test "the calendar is printed with its title" with scenarios {
+  outcome = bottlenecks_of(weeks.readings(weeks.closure), " --format svg --title Q&A")
+  expect outcome.exit_code == 0 and outcome.stderr == "" and outcome.stdout.starts_with("<svg ")
+  expect outcome.stdout.contains(">Q&amp;A</text>") and outcome.stdout.contains(">one-off</text>")
+}

@@ -73,6 +73,11 @@ pub fn interval_warning(study: Study) -> Text? {
   "Readings over 10 minutes long can hide delay and show false bottlenecks"
 }
 
+pub fn blockage_warning(study: Study) -> Text? {
+  if study.blockages.is_empty() { return none }
+  "{study.blockages.size.with_noun("blockage", "blockages")}, so delay may be missing"
+}
+
 pub fn total(study: Study) -> Text {
   if study.jams.is_empty() { return "No jams were seen" }
   delay = vehicle_hours(study.jams.sum(jam => jam.region.delay))

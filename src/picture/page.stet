@@ -10,7 +10,7 @@ import ./plot
 
 const width = 1780
 const height = 960
-const style: Html = embed "style.html"
+pub const style: Html = embed "style.html"
 
 // The ranking is a column of cards beside the map.
 const listed_jams = 5
@@ -56,9 +56,8 @@ fn warnings(study: Study) -> List<Html> {
     lines.push("<text class='warning' x='{card_width}' y='24' text-anchor='end'>{warning}</text>\n")
   }
 
-  if not study.blockages.is_empty() {
-    count = study.blockages.size.with_noun("blockage", "blockages")
-    lines.push("<text class='warning' y='94'>{count}, so delay may be missing</text>\n")
+  if report.blockage_warning(study) is some(warning) {
+    lines.push("<text class='warning' y='94'>{warning}</text>\n")
   }
 
   lines
