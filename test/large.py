@@ -63,3 +63,10 @@ assert blockages == [(str(posts[40]), str(posts[49]), "20:00 to 20:10")] * days,
 picture = ElementTree.fromstring(run("draw", "large.csv"))
 assert len(picture.findall("*[@id='jams']/*[@class='outline']")) == days
 assert picture.find("*[@class='blocked']").get("d").count("z") == 9 * days
+
+sheet = run("bottlenecks", "large.csv", "--format", "csv")
+[header, row] = [line.split(",") for line in sheet.splitlines()]
+assert len(header) == len(row) == 7 + days, sheet
+assert row[2:6] == [f"S{gaps[0][0]}", f"S{gaps[0][1]}", "recurring", str(days)], sheet
+listed = sorted(int(each.replace(",", "")) for each in delays)
+assert all(abs(a - b) <= 0.5 for a, b in zip(sorted(map(float, row[7:])), listed)), sheet

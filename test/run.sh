@@ -47,3 +47,14 @@ sed -n 9,15p out | diff expected -
 
 expect_exit 0 "$PROGRAM" draw demo/readings.csv --interchanges demo/interchanges.csv -o map.svg
 expect_text map.svg '4 jams cost 2,620 vehicle-hours'
+
+# The places come between the blockages and the rejected readings.
+expect_exit 0 "$PROGRAM" bottlenecks demo/readings.csv --interchanges demo/interchanges.csv
+cat > expected <<'END'
+Road blocked or sensors down, so delay may be missing
+1. 望海桥 Wanghai: 2,168 vehicle-hours, 83% of the delay
+2. K23+250: 359 vehicle-hours, 14% of the delay
+3. 石门桥 Shimen: 92 vehicle-hours, 4% of the delay
+Rejected readings
+END
+sed 1,4d out | grep '^[^ ]' | diff expected -
