@@ -1,5 +1,6 @@
 // Tells, date by date, whether a place jammed, was clear or wasn't watched.
 import ./clock { day }
+import ./field
 import ./grid { Grid }
 import ./places { Episode, Gap, Place }
 import ./study { Study }
@@ -33,21 +34,86 @@ pub fn delay_on(midnight: Int, jams: [Episode]) -> Int? {
   if begun.is_empty() { none } else { places.total_delay(begun) }
 }
 
+spec fn began_on(midnight: Int, jam: Episode) -> Bool { 0 <= jam.start - midnight < 24 * 3600 }
+
+// The columns of the map, from the one that has `start` up to the one that has `end`, in whose
+// middle both of the gap's sensors are working.
+spec fn watched_columns(study: Study, gap: Gap, start: Int, end: Int) -> Int {
+  area = study.field.grid
+  first = max((start - area.start).floor_div(30), 0)
+  beyond = min((end - area.start).floor_div(30), area.columns)
+  range_list(first, beyond).count(column => are_both_working(study, gap, column))
+}
+
+spec fn are_both_working(study: Study, gap: Gap, column: Int) -> Bool {
+  time = study.field.grid.exact_middle_time(column)
+  field.has_working_sensor(study.sensors, time, gap.upstream)
+    and field.has_working_sensor(study.sensors, time, gap.downstream)
+}
+
+// No blockage is marked on any of the gap's road, at any time of the date.
+spec fn is_open_all_day(study: Study, gap: Gap, midnight: Int) -> Bool {
+  every blockage in study.blockages {
+    every part in blockage.parts {
+      max(part.upstream, gap.upstream) >= min(part.downstream, gap.downstream)
+        or max(part.start, midnight) >= min(part.end, midnight + 24 * 3600)
+    }
+  }
+}
+
+spec fn is_fair(
+  verdict: Day,
+  study: Study,
+  place: Place,
+  typical: TypicalJam,
+  midnight: Int,
+) -> Bool {
+  start = midnight + typical.time_of_day
+  match verdict {
+    :jammed(delay) => place.jams.any(jam => began_on(midnight, jam))
+      and delay == places.cost(place.jams.filter(jam => began_on(midnight, jam)))
+    :unwatched => not place.jams.any(jam => began_on(midnight, jam))
+    :clear => not place.jams.any(jam => began_on(midnight, jam))
+      and 2 * 30 * watched_columns(study, place.gap, start, start + typical.seconds)
+        >= typical.seconds
+      and is_open_all_day(study, place.gap, midnight)
+  }
+}
+
 pub fn history(study: Study, place: Place) -> History {
-  grid = study.field.grid
+  claim result.days.size == dates(study.field.grid).size
+  claim every i, midnight in dates(study.field.grid) {
+    is_fair(result.days[i], study, place, result.typical, midnight)
+  }
+
   typical = typical_jam(place.jams)
   working = both_working(study, place.gap)
-  days = dates(grid).map(midnight => {
-    if delay_on(midnight, place.jams) is some(delay) { return Day.jammed(delay) }
-    seen = seconds_seen(grid, working, midnight + typical.time_of_day, typical.seconds)
-    if 2 * seen >= typical.seconds and not is_blocked(study, place.gap, midnight) {
-      Day.clear
-    } else {
-      Day.unwatched
-    }
-  })
-
+  days = dates(study.field.grid).map(midnight => judge(study, place, typical, working, midnight))
   History { typical, days }
+}
+
+fn judge(study: Study, place: Place, typical: TypicalJam, working: [Bool], midnight: Int) -> Day {
+  proved require is_true_to_sensors(working, study, place.gap)
+  claim is_fair(result, study, place, typical, midnight)
+
+  if delay_on(midnight, place.jams) is some(delay) { return :jammed(delay) }
+  if is_blocked(study, place.gap, midnight) { return :unwatched }
+
+  // Time that's off the map wasn't seen.
+  (area, start) = (study.field.grid, midnight + typical.time_of_day)
+  first = area.column_at(start).clamp(0, area.columns)
+  beyond = area.column_at(start + typical.seconds).clamp(0, area.columns)
+  seen = working[first..beyond].count(is_working => is_working) * grid.cell_seconds
+  proof counts_only_watched(working, study, place.gap, first, beyond)
+  if 2 * seen >= typical.seconds { :clear } else { :unwatched }
+}
+
+proof fn counts_only_watched(working: [Bool], study: Study, gap: Gap, first: Int, beyond: Int) {
+  require is_true_to_sensors(working, study, gap), 0 <= first <= beyond <= working.size
+  claim working[first..beyond].count(is_working => is_working)
+    <= range_list(first, beyond).count(column => are_both_working(study, gap, column))
+
+  if first < beyond { counts_only_watched(working, study, gap, first, beyond - 1) }
 }
 
 fn typical_jam(jams: [Episode]) -> TypicalJam {
@@ -62,21 +128,22 @@ fn typical_jam(jams: [Episode]) -> TypicalJam {
 
 fn lower_median(values: [Int]) -> Int { values.sorted()[(values.size - 1) / 2] }
 
+spec fn is_true_to_sensors(working: [Bool], study: Study, gap: Gap) -> Bool {
+  working.size == study.field.grid.columns and every column in 0..working.size {
+    if working[column] { are_both_working(study, gap, column) }
+  }
+}
+
 // For each column of the map, whether the sensors at both ends of the gap are working.
 fn both_working(study: Study, gap: Gap) -> List<Bool> {
+  claim is_true_to_sensors(result, study, gap)
+
   grid = study.field.grid
   (first, second) = (study.sensor_at(gap.upstream), study.sensor_at(gap.downstream))
   List.filled_by(grid.columns, column => {
     time = grid.middle_time(column)
     traffic.measured(first, time) is not none and traffic.measured(second, time) is not none
   })
-}
-
-// Time that's off the map wasn't seen.
-fn seconds_seen(area: Grid, working: [Bool], start: Int, seconds: Int) -> Int {
-  first = area.column_at(start).clamp(0, area.columns)
-  beyond = area.column_at(start + seconds).clamp(0, area.columns)
-  working[first..beyond].count(is_working => is_working) * grid.cell_seconds
 }
 
 // A blockage's bounds may take in road and time that aren't marked, so this goes by its parts.

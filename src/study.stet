@@ -160,6 +160,8 @@ pub fn Study.interchange_at(self, site: Site) -> Interchange? {
 
 // Takes a position that came from one of the sensors, as those of a site do.
 pub fn Study.sensor_at(self, position: Int) -> read Screened {
+  claim result.position == position and @sensors.has(result)
+
   @sensors.first_where(sensor => sensor.position == position) else panic("a sensor is there")
 }
 
