@@ -158,10 +158,6 @@ fn is_blocked(study: Study, gap: Gap, midnight: Int) -> Bool {
   )
 }
 
-pub fn Day.delay(self) -> Int? {
-  if self is :jammed(delay) { delay } else { none }
-}
-
 pub fn History.jammed_days(self) -> Int { @days.count(each => each is :jammed(_)) }
 
 pub fn History.watched_days(self) -> Int { @days.count(each => each is not :unwatched) }
