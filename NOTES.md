@@ -1,6 +1,8 @@
 # Notes
 
 ## Open questions
+- Should a date be clear while a jam from the date before still stands at the place? By the ticket
+  it is, if it's watched. So a queue that never clears for a month is a `one-off`.
 - Should a place's typical starting time go around midnight? The ticket asks for the median time of
   day, so starts at 23:50, 23:55, 00:05 and 00:10 give 00:10, and a place that jams as often in the
   evening as in the morning is judged by its mornings.
