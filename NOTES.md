@@ -1,11 +1,9 @@
 # Notes
 
 ## Open questions
-- Should a date be clear while a jam from the date before still stands at the place? By the ticket
-  it is, if it's watched. So a queue that never clears for a month is a `one-off`.
-- Should a place's typical starting time go around midnight? The ticket asks for the median time of
-  day, so starts at 23:50, 23:55, 00:05 and 00:10 give 00:10, and a place that jams as often in the
-  evening as in the morning is judged by its mornings.
+- Should `--near` name a jam for an interchange on hatched road? The ticket asks for the nearest one,
+  but SPEC.md says that a hatched area is never blamed (rule 3). So that one is passed over, and the
+  jam takes the next nearest within `--near`, or keeps its post.
 
 ## Rules that must always hold
 1. Each slow cell belongs to at most one jam, so no delay is counted twice.
@@ -18,6 +16,9 @@
 7. Road between two stopped neighbors is never shown or reported as simply free.
 8. `bottlenecks` counts every jam's delay exactly once: at one place within its gap, or as not seen.
 9. A day when a place wasn't watched is never counted or shown as clear.
+10. A jam is never named for an interchange outside its gap that's more than `--near` meters from
+    its post. Without `--near`, it's only named for one in its gap.
+11. `--near` changes only names, and never a jam, place, delay or rank.
 
 ## Other rules
 - A cell is 100 m by 30 s. A map of over 100 million cells is refused, since that's usually a
@@ -67,7 +68,11 @@
   any cell that has road between two stopped neighbors, though the car keeps that cell's speed.
 - A map of more than a day shades groups of columns by their mean speed. Its hatching and its jams
   stay exact.
-- Interchanges beyond the first and last sensors aren't drawn.
+- Interchanges off the map aren't drawn. It runs up to 100 m beyond the first and last sensors.
+- For `--near`, an interchange is on hatched road if its own cell is hatched at the moment where the
+  jam's cause is marked. Hatching at other times, or between it and the jam, doesn't rule it out.
+- For `--near`, the first and last sensors are those of the file, working or not, and an interchange
+  at the post of either counts. Of two interchanges at one post, the one that's listed first wins.
 - Places can overlap, if neither gap encloses the other. Ties between places, for a rank or for a
   wider gap's jams, go to the one whose first sensor traffic passes first.
 - Of two jams with the same delay, the worse is the one that `report` lists first, which is the
