@@ -8,14 +8,15 @@ import ./grid { Cell, Grid }
 import ./input { BadInput }
 import ./journeys { Journey }
 import ./regions { Region, Thresholds, is_lasting, is_whole_region }
-import ./road
+import ./road { Position }
 import ./screening { Screened }
 import ./sensors { Sensor, in_road_order, in_time_order }
 import ./tails { Tail }
 
 pub data Settings {
   thresholds: Thresholds,
-  reach: Int,  // meters from a working sensor, beyond which the map is hatched
+  reach: Int,     // meters from a working sensor, beyond which the map is hatched
+  near: Int = 0,  // meters from a jam's post, within which an interchange outside its gap names it
   since: Time? = none,
   until: Time? = none,
 }
@@ -148,14 +149,28 @@ fn examine(speeds: Field, thresholds: Thresholds, region: Region) -> Jam {
   }
 }
 
-// Only an interchange between the site's two sensors can be what's holding traffic up.
+// The interchange that a jam is named for. One in its gap wins, however near the others are.
 pub fn Study.interchange_at(self, site: Site) -> Interchange? {
-  claim if result is some(found) { site.upstream <= found.position <= site.downstream }
+  claim if result is some(found) {
+    site.upstream <= found.position <= site.downstream
+      or (found.position - site.estimate(@field.grid)).abs() <= @settings.near
+  }
 
-  estimate = site.estimate(@field.grid)
-  @interchanges
-    .filter(interchange => site.upstream <= interchange.position <= site.downstream)
-    .min_by(interchange => (interchange.position - estimate).abs())
+  post = site.estimate(@field.grid)
+  in_gap = @interchanges.filter(each => site.upstream <= each.position <= site.downstream)
+  if not in_gap.is_empty() { return interchanges.nearest(in_gap, post) }
+
+  nearby = @interchanges.filter(
+    each => (each.position - post).abs() <= @settings.near
+      and @sees(each.position, site.cell.column)
+  )
+  interchanges.nearest(nearby, post)
+}
+
+// Road that's hatched, or beyond the first and last sensors, can't be blamed.
+fn Study.sees(self, position: Position, column: Int) -> Bool {
+  @sensors[0].position <= position <= @sensors[@sensors.size - 1].position
+    and @field.at(Cell { column, row: @field.grid.row_at(position) }) is not none
 }
 
 // Takes a position that came from one of the sensors, as those of a site do.
