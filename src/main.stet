@@ -27,6 +27,7 @@ Command is cli.Cli
 data Options {
   out: cli.File?,  // save to this file instead of printing
   interchanges: cli.File?,  // a CSV file with the columns name and km
+  near: NearMeters = 0,  // name a jam for an interchange up to this many meters away
   title: Text = "Traffic jams in spacetime",  // the heading
   direction: Direction = :increasing,  // how the kilometer posts change as traffic passes them
   slow: Kmh = 40,  // traffic is slow below this many km/h
@@ -38,6 +39,7 @@ data Options {
 
 type Kmh = Int where 1 <= it <= 250
 type Meters = Int where it >= 100
+type NearMeters = Int where 0 <= it <= 5000
 type TimeText = Text where clock.parse(it) is not none, "should look like 2027-01-08T07:30"
 
 Options is cli.Cli {
@@ -85,6 +87,7 @@ fn write(out: Path?, text: Str) {
 fn analyze(readings: cli.File, options: Options) -> Study {
   claim if succeeds {
     result.settings.reach == options.reach
+      and result.settings.near == options.near
       and result.settings.thresholds.slow == options.slow * kmh
       and result.settings.thresholds.free == options.free * kmh
   }
@@ -92,6 +95,7 @@ fn analyze(readings: cli.File, options: Options) -> Study {
   settings = Settings {
     thresholds: Thresholds { slow: options.slow * kmh, free: options.free * kmh },
     reach: options.reach,
+    near: options.near,
     since: time_of(options.since),
     until: time_of(options.until),
   }
