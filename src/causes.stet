@@ -52,6 +52,22 @@ pub spec fn is_in_sight(field: Field, site: Site) -> Bool {
     }
 }
 
+// The cell that holds the position has a speed at the site's time.
+pub spec fn is_unhatched(field: Field, site: Site, position: Position) -> Bool {
+  row = (position - field.grid.origin).floor_div(100)
+  field.columns.get(site.cell.column) is some(snapshot)
+    and 0 <= row < snapshot.rows.size
+    and snapshot.rows[row] is not none
+}
+
+pub proof fn gap_is_unhatched(field: Field, site: Site, position: Position) {
+  require site.upstream <= position <= site.downstream
+  claim if is_in_sight(field, site) { is_unhatched(field, site, position) }
+
+  cell = Cell { column: site.cell.column, row: (position - field.grid.origin).floor_div(100) }
+  prove if is_in_sight(field, site) { field.at(cell) is not none }
+}
+
 pub fn find(field: Field, slow: Speed, jam: Region) -> Cause {
   claim if result.site() is some(site) { jam.cells.has(site.cell) and is_in_sight(field, site) }
 

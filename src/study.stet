@@ -149,16 +149,49 @@ fn examine(speeds: Field, thresholds: Thresholds, region: Region) -> Jam {
   }
 }
 
+spec fn is_in_gap(position: Int, site: Site) -> Bool {
+  site.upstream <= position <= site.downstream
+}
+
+spec fn Study.distance(self, site: Site, position: Int) -> Int {
+  (position - site.estimate(@field.grid)).abs()
+}
+
+spec fn Study.could_name(self, site: Site, position: Position) -> Bool {
+  if @interchanges.any(each => is_in_gap(each.position, site)) { return is_in_gap(position, site) }
+  @distance(site, position) <= @settings.near
+    and @sensors.first() is some(first)
+    and @sensors.last() is some(last)
+    and first.position <= position <= last.position
+    and causes.is_unhatched(@field, site, position)
+}
+
 // The interchange that a jam is named for. One in its gap wins, however near the others are.
 pub fn Study.interchange_at(self, site: Site) -> Interchange? {
   claim if result is some(found) {
-    site.upstream <= found.position <= site.downstream
-      or (found.position - site.estimate(@field.grid)).abs() <= @settings.near
+    @interchanges.has(found) and @could_name(site, found.position)
+  }
+
+  claim every other in @interchanges {
+    if @could_name(site, other.position) {
+      result is some(found)
+        and (@distance(site, found.position), found.position)
+          <= (@distance(site, other.position), other.position)
+    }
+  }
+
+  // Nobody is sent to an interchange that's too far away, or that no sensor could see.
+  claim if result is some(found) and causes.is_in_sight(@field, site) {
+    causes.is_unhatched(@field, site, found.position)
+      and (is_in_gap(found.position, site) or 0 < @distance(site, found.position) <= @settings.near)
   }
 
   post = site.estimate(@field.grid)
   in_gap = @interchanges.filter(each => site.upstream <= each.position <= site.downstream)
-  if not in_gap.is_empty() { return interchanges.nearest(in_gap, post) }
+  if interchanges.nearest(in_gap, post) is some(found) {
+    proof causes.gap_is_unhatched(@field, site, found.position)
+    return found
+  }
 
   nearby = @interchanges.filter(
     each => (each.position - post).abs() <= @settings.near
