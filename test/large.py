@@ -64,9 +64,13 @@ picture = ElementTree.fromstring(run("draw", "large.csv"))
 assert len(picture.findall("*[@id='jams']/*[@class='outline']")) == days
 assert picture.find("*[@class='blocked']").get("d").count("z") == 9 * days
 
-sheet = run("bottlenecks", "large.csv", "--format", "csv")
+with open("names.csv", "w") as file:
+    file.write("name,km\n" + "".join(f"Exit {km},{km}\n" for km in range(2, 100, 5)))
+
+naming = ["--interchanges", "names.csv", "--near", "5000"]
+sheet = run("bottlenecks", "large.csv", "--format", "csv", *naming)
 [header, row] = [line.split(",") for line in sheet.splitlines()]
 assert len(header) == len(row) == 7 + days, sheet
-assert row[2:6] == [f"S{gaps[0][0]}", f"S{gaps[0][1]}", "recurring", str(days)], sheet
+assert row[1:6] == ["Exit 82", f"S{gaps[0][0]}", f"S{gaps[0][1]}", "recurring", str(days)], sheet
 listed = sorted(int(each.replace(",", "")) for each in delays)
 assert all(abs(a - b) <= 0.5 for a, b in zip(sorted(map(float, row[7:])), listed)), sheet

@@ -45,6 +45,14 @@ cat > expected <<'END'
 END
 sed -n 9,15p out | diff expected -
 
+# Once Wanghai is moved out of its gap, it takes --near to get the same report.
+mv out expected
+sed 's/Wanghai,.*/Wanghai,17.95/' demo/interchanges.csv > moved.csv
+expect_exit 0 "$PROGRAM" report demo/readings.csv --interchanges moved.csv
+expect_text out '1. K17+450: 2,168 vehicle-hours'
+expect_exit 0 "$PROGRAM" report demo/readings.csv --interchanges moved.csv --near 500
+diff expected out
+
 expect_exit 0 "$PROGRAM" draw demo/readings.csv --interchanges demo/interchanges.csv -o map.svg
 expect_text map.svg '4 jams cost 2,620 vehicle-hours'
 
