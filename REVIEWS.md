@@ -74,3 +74,91 @@ Each follows the rules as they're written, but could mislead or hurt a user. The
 - Rows repeated and shuffled, a byte-order mark, CRLF, GBK, a file cut short, a pipe, a full disk, and
   `-o` onto an input by a symbolic or a hard link.
 - 34 days of 200 sensors on 100 km, with `--near 5000`: 32 to 41 s for each command.
+
+## 2027-01-08, a second look, at 7779a85
+
+Two bugs, both where a sensor loses a few rows. Nothing panicked. The code hasn't changed since the
+review above, so its bug and questions still stand.
+
+This makes the inputs, as in `python3 road.py queue lost > road.csv`. Then run `jams report road.csv`.
+With `all` in place of `lost`, it gives the same traffic with no rows lost.
+
+    import sys
+    case, rows = sys.argv[1:]
+    print("sensor,km,time,speed,count")
+    for m in range(120):
+        for km in range(0, 11, 1 if case == "queue" else 2):
+            if case == "queue": slow, lost = 2 <= km <= 8, km <= 4 and not 3 <= m < 115
+            if case == "wave": slow, lost = 0 <= m - 60 + 4 * km < 8, km == 6 and 39 <= m < 44
+            if case == "crawl": slow, lost = km <= 8 and 52 - 4 * km <= m < 92 - 8 * km, False
+            if not (lost and rows == "lost"):
+                time = f"2027-01-08 {6 + m // 60:02}:{m % 60:02}"
+                print(f"S{km},{km},{time},{(10 if slow else 80) + m % 3},{40 + m % 4}")
+
+### Bug 1: hatching that comes or goes is measured as the tail's travel
+
+The input is `queue lost`. A queue stands over K2 to K8 for the whole file, and its tail never moves.
+The sensors at K0 to K4 send no rows for the first 3 minutes and the last 5.
+
+- **Right:** no travel, as with `queue all`. No sensor ever sees the queue grow or clear. NOTES.md
+  counts a jump back only "over road that had all cleared", and this road was only hatched.
+- **Seen:** "Tail ran upstream 2.4 km in 2 min, at 72.0 km/h" and "Tail drew back 2.4 km in 4 min,
+  at 36.0 km/h". The only caveat is "may have gone farther", which `queue all` has too.
+- **On the sample,** drop the rows of S01 to S14 from 08:50 on. The worst jam then "drew back 4.3 km
+  in 45 min, at 5.8 km/h", which looks believable. With every row, its tail goes on upstream until
+  09:08, and draws back 0.5 km in all.
+
+### Bug 2: five lost rows turn a passing wave into a bottleneck
+
+The input is `wave lost`. A wave, 8 minutes long, comes from beyond K10 and runs down to K0 at
+exactly 15 km/h. The sensors are 2 km apart, and the one at K6 loses its rows from 06:39 to 06:43.
+
+- **Right:** "Cause not seen", as with `wave all`. Every reading fits a head that never stops, and
+  NOTES.md makes a jam a wave unless its head stood for 5 minutes. It does count time in a widened
+  gap, but here the head was moving then too.
+- **Seen:** the worst jam is "Bottleneck near K4+750, between S4 and S6", just below the hatching.
+  `bottlenecks` ranks that place first, with 55% of the delay. No warning or rejection is listed.
+- **How often:** on uneven roads, with one sensor losing 5 rows as the wave's head passed, 2 of 200
+  waves at 15 km/h got a false bottleneck, 11 at 12 km/h and 29 at 10 km/h. With no rows lost,
+  none did.
+
+### For the owner to decide
+
+Each follows the rules as they're written, but could mislead a user. The worst is first.
+
+1. **Should README.md say that delay comes out low, and lowest for the worst crashes?** I compared it
+   with a separate traffic model's own delay, defined in the same way, with sensors 0.3 to 1.9 km
+   apart. The median was 73% of the truth with 1-minute readings, and 60% with 5-minute ones. For
+   crashes that let only 30 to 120 vehicles an hour past, it was 31%, and 84 of 100 had no blockage
+   to warn of it. One queue of 749 vehicle-hours came out as 334 to 646 with sensors 2 km apart,
+   depending on where they stood. So the sensors' places can change a rank.
+2. **Should one vehicle end a blockage?** Three neighbors count nothing from 06:40 to 08:10, which is
+   listed. If one vehicle, such as an ambulance, passes them at 07:00, the blockage ends at 07:00. The
+   other 69 minutes are listed only as rejected readings, with no hatching and "No jams were seen".
+   With 20-minute readings, that closure isn't a blockage at all.
+3. **Should a strip of hatching take a queue's delay from its bottleneck?** Without the sample's S14,
+   the road near K11.4 is hatched all morning. Wanghai falls from 2,168 vehicle-hours to 1,252, and
+   the rest of its queue is "Cause not seen". README.md's limits on places don't list this. Likewise,
+   3 minutes with no rows from any sensor split that jam into the two worst, of 1,682 and 463.
+4. **Should a head that moves slowly count as standing?** In `crawl all`, a jam begins beyond K8, and
+   its head moves upstream at a steady 7.5 km/h. It's "Bottleneck near K6+750, between S6 and S8",
+   though the head takes just as long over each later gap.
+5. **Should a long map still show its speeds?** On a month's map, the blue lines of the tails cover
+   nearly all of each jam's shading, and on a year's they merge into a blue block. On both, every
+   sample journey sets off at midnight, so none meets a rush hour.
+6. **Should a tail get a speed from a minute's travel or less?** A queue that clears at every sensor
+   at once gave "Tail drew back 1.9 km in 30 s, at 228.0 km/h".
+
+### What else was tried
+
+- 400 bottlenecks in that traffic model, with 1-, 2- and 5-minute readings. In 370, the worst jam was
+  a bottleneck in the right gap. The other 30 all cost under 65 vehicle-hours.
+- 500 more, with full closures, near closures, lost rows, or a cause beyond the last sensor. Five had
+  a false bottleneck. Two of those were closures with no rows lost, where the stopped sensors were
+  hatched, and the blame fell 2 km upstream.
+- 1,000 small random roads, with intervals of 1 s to just over an hour mixed on one road, sensors
+  from 1 m apart, and extreme options. None panicked. Each report was the same, apart from its posts,
+  when the road was mirrored with `--direction decreasing`, and each CSV row's days added up.
+- Misnamed, repeated and extra columns, `NaN`, `NULL`, stray quotes, two files joined end to end, and
+  the program's own outputs as input. Each was read or refused.
+- Maps of a morning, a month and a year, and a month's calendar, viewed in Chromium.
