@@ -947,3 +947,34 @@ test "a place has the name that's near its own jam, and not that of a worse one 
     expect run_command("bottlenecks {arguments}").stdout.contains("1. Behind: 71 vehicle-hours")
   })
 }
+
+const own_readings = """
+  sensor,km,time,speed,count
+  S0,0,2027-01-08 06:00,80,40
+  S1,1,2027-01-08 06:00,80,40
+  S0,0,2027-01-08 06:01,81,41
+  S1,1,2027-01-08 06:01,81,41
+  S0,0,2027-01-08 06:02,82,42
+  S1,1,2027-01-08 06:02,82,42
+  S0,0,2027-01-08 06:03,80,43
+  S1,1,2027-01-08 06:03,80,43
+
+  """
+
+test "sample leaves the user's own readings alone" with scenarios {
+  with_tool(() => {
+    write_file("data/readings.csv", own_readings)
+    outcome = run_command("sample data")
+    expect outcome.exit_code == 3 and outcome.stdout == ""
+    expect outcome.stderr.contains("readings.csv")
+    expect run_command("report data/readings.csv") == CommandResult {
+      stdout: """
+        Traffic jams in spacetime
+        K0+000 to K1+100, 2027-01-08 06:00 to 06:04
+        2 sensors, with 0% of the map too far from a working one
+        No jams were seen
+
+        """,
+    }
+  })
+}
