@@ -120,6 +120,9 @@ fn is_period(since: TimeText?, until: TimeText?) -> Bool {
 }
 
 fn save_sample(folder: Path) {
+  // None of these can change a file that's already there.
+  claim never uses files except [files.read, io.make_folders, io.save_new]
+
   io.make_folders(folder) catch e { fail Failure { exit_code: cannot_write, message: "{e}" } }
   write("{folder}/readings.csv", sample.readings_csv())
   write("{folder}/interchanges.csv", sample.interchanges_csv())

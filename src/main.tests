@@ -1,6 +1,6 @@
 // These tests run the real main on a simulated machine.
 import csv
-import server/scenarios { CommandResult, read_file, run_command, write_file }
+import server/scenarios { CommandResult, read_file, read_file_bytes, run_command, write_file }
 import ./grid { Cell }
 import ./picture/viewer
 import ./roads { Station }
@@ -975,6 +975,40 @@ test "sample leaves the user's own readings alone" with scenarios {
         No jams were seen
 
         """,
+    }
+  })
+}
+
+type Found = nothing | same | empty | longer | one_byte_off | not_utf8
+
+fn Found.contents(self, own: [u8]) -> List<u8>? {
+  match self {
+    :nothing => none
+    :same => copy own
+    :empty => []
+    :longer => concat([own, "\n"])
+    :one_byte_off => concat([own[..own.size - 1], "0"])
+    :not_utf8 => [0xcd, 0xfb]
+  }
+}
+
+test "sample changes no file, and writes none if one is in its way" with scenarios {
+  files: List<(Text, Text, Found)> = [
+    ("data/readings.csv", sample.readings_csv(), each(Found.all)),
+    ("data/interchanges.csv", sample.interchanges_csv(), each(Found.all)),
+  ]
+  is_refused = files.any(((_, _, found)) => found is not :nothing | :same)
+  with_tool(() => {
+    for (name, own, found) in files {
+      if found.contents(own) is some(contents) { write_file(name, contents) }
+    }
+
+    outcome = run_command("sample data")
+    expect outcome.exit_code == if is_refused { 3 } else { 0 }
+    expect outcome.stdout == ""
+    for (name, own, found) in files {
+      expect outcome.stderr.contains(name) == (found is not :nothing | :same)
+      expect read_file_bytes(name) == (if is_refused { found } else { Found.same }).contents(own)
     }
   })
 }
