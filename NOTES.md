@@ -19,6 +19,7 @@
 10. A jam is never named for an interchange outside its gap that's more than `--near` meters from
     its post. Without `--near`, it's only named for one in its gap.
 11. `--near` changes only names, and never a jam, place, delay or rank.
+12. `sample` never changes a file that's already there.
 
 ## Other rules
 - A cell is 100 m by 30 s. A map of over 100 million cells is refused, since that's usually a
@@ -86,5 +87,6 @@
   The warnings are worded as in the report, and go to standard error even with `-o`.
 - The calendar's shades divide the range from nothing to the worst day that it shows into equal
   steps. Its weekends are Saturday and Sunday, whatever the holidays. Beyond a year it gets wider.
-- `-o` refuses to overwrite an input. `sample` replaces readings.csv and interchanges.csv in its
-  folder.
+- `-o` refuses to overwrite an input.
+- If only one of `sample`'s files is there, with the right contents, it writes the other. A folder,
+  a pipe or a broken link with either name counts as other contents.

@@ -123,9 +123,37 @@ fn save_sample(folder: Path) {
   // None of these can change a file that's already there.
   claim never uses files except [files.read, io.make_folders, io.save_new]
 
-  io.make_folders(folder) catch e { fail Failure { exit_code: cannot_write, message: "{e}" } }
-  write("{folder}/readings.csv", sample.readings_csv())
-  write("{folder}/interchanges.csv", sample.interchanges_csv())
+  files: List<(Path, Text)> = [
+    ("{folder}/readings.csv", sample.readings_csv()),
+    ("{folder}/interchanges.csv", sample.interchanges_csv()),
+  ]
+  refuse_other_contents(files)
+  io.make_folders(folder)
+  for (path, text) in files {
+    if io.exists(path) { continue }
+
+    // Another run may have just saved it.
+    io.save_new(path, text) catch io.Error { reason: :exists, .. } { refuse_other_contents(files) }
+  }
+}
+
+fn refuse_other_contents(files: [(Path, Text)]) {
+  var complaints = List<Text>()
+  for (path, text) in files {
+    if io.exists(path) and not holds(path, text) {
+      complaints.push("{path} is already there, with other contents")
+    }
+  }
+
+  if not complaints.is_empty() {
+    fail Failure { exit_code: cannot_write, message: complaints.join("; ") }
+  }
+}
+
+// Looking first avoids reading a huge file, or waiting on a pipe.
+fn holds(path: Path, text: Str) -> Bool {
+  stat = io.stat(path) else return false
+  stat.kind is :file and stat.size == text.size and io.read(path) == text.bytes
 }
 
 fn write_bottlenecks(found: Study, options: Options, format: Format) {
@@ -142,7 +170,9 @@ fn write_bottlenecks(found: Study, options: Options, format: Format) {
 
 fn run(command: Command) {
   match command {
-    :sample(folder) => save_sample(folder.path())
+    :sample(folder) => save_sample(folder.path()) catch io.Error(e) {
+      fail Failure { exit_code: cannot_write, message: "{e}" }
+    }
     :draw(readings, options) =>
       write(options.out?.path(), page.svg(analyze(readings, options), options.title))
     :report(readings, options) =>

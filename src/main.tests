@@ -1012,3 +1012,7 @@ test "sample changes no file, and writes none if one is in its way" with scenari
     }
   })
 }
+
+test "two runs of sample in one folder can overlap" with scenarios {
+  with_tool(() => scenarios.check_concurrent("sample data", "sample data"))
+}

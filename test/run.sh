@@ -28,6 +28,16 @@ expect_text err 'no such file or folder'
 expect_exit 0 "$PROGRAM" --help
 expect_text out usage
 
+for make in mkdir mkfifo 'ln -s nowhere'; do
+  mkdir taken
+  $make taken/interchanges.csv
+  expect_exit 3 "$PROGRAM" sample taken
+  expect_text err 'taken/interchanges.csv'
+  [ "$(ls -A taken)" = interchanges.csv ]
+  rm -r taken
+done
+
+expect_exit 0 "$PROGRAM" sample demo
 expect_exit 0 "$PROGRAM" sample demo
 expect_exit 0 "$PROGRAM" report demo/readings.csv --interchanges demo/interchanges.csv
 expect_text out 'S22 at K19+300: frozen 2027-01-08 06:00 to 08:00'
