@@ -1016,3 +1016,63 @@ test "sample changes no file, and writes none if one is in its way" with scenari
 test "two runs of sample in one folder can overlap" with scenarios {
   with_tool(() => scenarios.check_concurrent("sample data", "sample data"))
 }
+
+// A sensor that's in a queue during the minutes `queued`, and sends no rows during those `lost`.
+data Post { km: Int, queued: (Int, Int) = (0, 0), lost: List<(Int, Int)> = [] }
+
+// Their rows for the minutes `since..until`, counted from 06:00.
+fn rows_of(posts: [Post], until: Int, since: Int = 0) -> List<Text> {
+  var rows = List<Text>()
+  for Post { km, queued, lost } in posts {
+    for minute in since..until {
+      if lost.any(((start, end)) => start <= minute < end) { continue }
+      speed = minute % 3 + if queued.0 <= minute < queued.1 { 10 } else { 80 }
+      time = "2027-01-08 {clock.hours_and_minutes(60 * (6 * 60 + minute))}"
+      rows.push("S{km},{km},{time},{speed},{40 + minute % 4}\n")
+    }
+  }
+
+  rows
+}
+
+test "a tail that never moves has no travel, though hatching comes and goes" with scenarios {
+  posts = List.filled_by(8, km => Post {
+    km,
+    queued: if 2 <= km <= 6 { (0, 40) } else { (0, 0) },
+    lost: if km <= 4 { [(0, 8), (30, 40)] } else { [] },
+  })
+
+  expect_report(rows_of(posts, 40), """
+    K0+000 to K7+100, 2027-01-08 06:00 to 06:40
+    8 sensors, with 23% of the map too far from a working one
+    1 jam cost 449 vehicle-hours
+
+    1. K6+350: 449 vehicle-hours
+       2027-01-08 06:00 to 06:40, up to 4.8 km long
+       Bottleneck near K6+350, between S6 and S7
+       Tail reached K1+650 at 06:07, and may have gone farther
+       Worst crossing: 4.8 km in 24 min, joining at 06:11
+    """)
+}
+
+test "a tail's retreat leaves out the distance and time that hatching hid" with scenarios {
+  posts = List.filled_by(8, km => Post {
+    km,
+    queued: if 1 <= km <= 6 { (28 - 4 * km, 26 + 8 * km) } else { (0, 0) },
+    lost: if km <= 3 { [(45, 57)] } else { [] },
+  })
+
+  expect_report(rows_of(posts, 80), """
+    K0+000 to K7+100, 2027-01-08 06:00 to 07:20
+    8 sensors, with 6% of the map too far from a working one
+    1 jam cost 621 vehicle-hours
+
+    1. K6+350: 621 vehicle-hours
+       2027-01-08 06:04 to 07:14, up to 5.8 km long
+       Bottleneck near K6+350, between S6 and S7
+       Tail ran upstream 5.4 km in 23 min, at 14.4 km/h
+       Tail reached K0+650 at 06:26, and may have gone farther
+       Tail drew back 4.0 km in 30 min, at 8.1 km/h
+       Worst crossing: 5.7 km in 29 min, joining at 06:25
+    """)
+}
