@@ -45,7 +45,7 @@ pub fn sketch(lines: [Text]) -> Field {
 }
 
 // Each cell that isn't hatched has a working sensor in its middle, and 3,600 vehicles an hour.
-fn marked(columns: Int, rows: Int, mark: fn(Int, Int) -> Mark) -> Field {
+pub fn marked(columns: Int, rows: Int, mark: fn(Int, Int) -> Mark) -> Field {
   snapshots = List.filled_by(columns, column => {
     speeds = List.filled_by(rows, row => mark(column, row).speed_kmh)
     var working = List<Spot>()

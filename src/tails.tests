@@ -111,3 +111,98 @@ test "a tail's retreat is recovered from unevenly spaced sensors" (seed: u64) {
     trace(map, regions.ranked_jams(map, helpers.usual)[0]).retreat else panic("the tail moved")
   expect retreat.kmh().is_near(F64(planted_kmh), 0.1 * F64(planted_kmh))
 }
+
+data Outage { columns: (Int, Int), rows: (Int, Int) }
+
+// A queue whose head stands in the top row. Its tail is planted at `rows`, one for each column.
+data Queue { rows: List<Int>, outages: List<Outage> }
+
+const head_row = 40
+const last_column = 59
+
+// The tail runs upstream and then back, or else stays where it is. Outages come and go anywhere.
+fn drawn_queue(seed: u64) -> Queue {
+  var rng = random.new(seed)
+  (turn, pace) = (20 + rng.below(20), rng.below(3))
+  var rows: List<Int> = [head_row - rng.below(20)]
+  for column in 0..last_column {
+    step = if rng.below(2) == 0 { 0 } else { rng.below(pace + 1) }
+    rows.push((rows[column] + if column < turn { -step } else { step }).clamp(0, head_row))
+  }
+
+  outages = List.filled_by(rng.below(4), _ => {
+    (column, row) = (rng.below(last_column + 10) - 10, rng.below(head_row))
+    Outage { columns: (column, column + 1 + rng.below(20)), rows: (row - rng.below(30), row + 1) }
+  })
+
+  Queue { rows, outages }
+}
+
+fn Queue.is_hatched(self, column: Int, row: Int) -> Bool {
+  row >= 0
+    and @outages.any(
+      out => out.columns.0 <= column < out.columns.1 and out.rows.0 <= row < out.rows.1
+    )
+}
+
+fn Queue.tail(self) -> Tail {
+  map = helpers.marked(@rows.size, head_row + 1, (column, row) => {
+    if @is_hatched(column, row) { return :hatched }
+    if row >= @rows[column] { :jammed } else { :free }
+  })
+
+  jam = regions.ranked_jams(map, helpers.usual)
+      .first_where(each => each.has(Cell { column: 0, row: head_row }))
+    else panic("the head is never hatched")
+  trace(map, jam)
+}
+
+test "hatching never gives a tail more travel than was planted" (seed: u64) {
+  queue = drawn_queue(seed)
+  (tail, farthest) = (queue.tail(), queue.rows.sorted()[0])
+  expect (tail.growth?.meters else 0) <= 100 * (queue.rows[0] - farthest)
+  expect (tail.retreat?.meters else 0) <= 100 * (queue.rows[last_column] - farthest)
+}
+
+// Adds up the steps of `path` that no outage comes near.
+fn Queue.plain_leg(self, path: [Cell], sign: Int) -> Leg? {
+  var rows = 0, steps = 0
+  for i in 1..path.size {
+    (before, after) = (path[i - 1], path[i])
+    var is_unseen = false
+    for row in 0..=head_row {
+      is_covered = (row - before.row) * (row - after.row) <= 0
+      for column in [before.column, after.column] {
+        if is_covered and (@is_hatched(column, row) or @is_hatched(column, row - 1)) {
+          is_unseen = true
+        }
+      }
+    }
+
+    if is_unseen { continue }
+    rows += sign * (after.row - before.row)
+    steps += 1
+  }
+
+  rows = min(rows, sign * (path[path.size - 1].row - path[0].row))
+  if rows > 0 { Leg { meters: 100 * rows, seconds: 30 * steps } } else { none }
+}
+
+test "a leg has the distance and time of its seen steps" (seed: u64) {
+  queue = drawn_queue(seed)
+  tail = queue.tail()
+  path = tail.strokes.flat_map(stroke => stroke)
+  farthest = path.filter(cell => path.all(other => other.row >= cell.row))
+  expect tail.farthest == farthest[0]
+  expect tail.growth == queue.plain_leg(path[..farthest[0].column + 1], -1)
+  expect tail.retreat == queue.plain_leg(path[farthest[farthest.size - 1].column..], 1)
+}
+
+test "the drawn queues have still tails that hatching shifts, and moving ones that it doesn't" {
+  queues = List.filled_by(100, seed => drawn_queue(u64(seed)))
+  kinds = queues.map(
+    queue => (Set.of(queue.rows).size > 1, queue.tail().rows().flat_map(rows => rows) != queue.rows)
+  )
+  (moves, is_shifted) = (each(false, true), each(false, true))
+  expect kinds.count(kind => kind == (moves, is_shifted)) >= 5
+}
