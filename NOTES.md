@@ -20,6 +20,7 @@
     its post. Without `--near`, it's only named for one in its gap.
 11. `--near` changes only names, and never a jam, place, delay or rank.
 12. `sample` never changes a file that's already there.
+13. Hatching never adds to a tail's travel.
 
 ## Other rules
 - A cell is 100 m by 30 s. A map of over 100 million cells is refused, since that's usually a
@@ -62,6 +63,10 @@
 - A tail's speeds are means, to and from its farthest point. Distance that it gained by a jump from
   one branch of the jam to another isn't counted, unless it drew back over road that had all cleared
   in the last 5 minutes.
+- A 30-second step of a tail is unseen if any road that it covers, ends included, or the 100 m
+  upstream of that, is hatched at the step's start or end, even if it covers no distance. The map's
+  edge isn't hatching. An unseen step adds neither distance nor time to a tail's travel. If a leg's
+  unseen steps add up to a move the other way, that comes off its distance, as it does for jumps.
 - A tail that touches hatching or the map's edge "may have gone farther", and a worst crossing that
   runs into either is given as "at least". Delay is only counted where it was seen.
 - A sample journey sets off at each labeled time. A car crosses hatching at the free speed, where

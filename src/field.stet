@@ -39,6 +39,11 @@ pub fn Field.at(self, cell: Cell) -> Traffic? {
   try (try @columns.get(cell.column)).rows.get(cell.row)
 }
 
+// What's off the map isn't hatched.
+pub fn Field.is_hatched(self, cell: Cell) -> Bool {
+  0 <= cell.column < @grid.columns and 0 <= cell.row < @grid.rows and @at(cell) is none
+}
+
 // A sensor that's working at some time, and what it says then.
 data Anchor { sensor: Size, position: Position, now: Traffic }
 

@@ -28,12 +28,11 @@ pub fn trace(field: Field, jam: Region) -> Tail {
   most_rows = jam.cells.chunks_by(cell => cell.column).map(column => column.size).max()
     else panic("a jam has cells")
 
-  strokes = split_at_jumps(jam, path)
   Tail {
-    strokes,
+    strokes: split_at_jumps(jam, path),
     farthest,
-    growth: leg(strokes, path[0], farthest, :upstream),
-    retreat: leg(strokes, turn, path[path.size - 1], :downstream),
+    growth: leg(field, jam, path.filter(cell => cell.column <= farthest.column), :upstream),
+    retreat: leg(field, jam, path.filter(cell => cell.column >= turn.column), :downstream),
     longest_queue: most_rows * cell_meters,
     leaves_sight: path.any(
       cell => [cell.moved(0, -1), cell.moved(-1, 0), cell.moved(1, 0)].any(
@@ -48,21 +47,34 @@ table Heading | sign: Int {
   downstream  | 1
 }
 
-// When a branch of the jam forms or clears, another takes over as its tail. Nothing traveled that
-// distance, so a leg is never longer than the tail's own steps add up to.
-fn leg(strokes: [List<Cell>], start: Cell, end: Cell, heading: Heading) -> Leg? {
-  var stepped = 0
-  for stroke in strokes {
-    for i in 1..stroke.size {
-      if start.column < stroke[i].column <= end.column {
-        stepped += stroke[i].row - stroke[i - 1].row
-      }
+// The tail also shifts when another branch of the jam takes over, and when hatching comes or goes.
+// Nothing was seen to travel that far, so either can shorten a leg, but neither can lengthen it.
+fn leg(field: Field, jam: Region, path: [Cell], heading: Heading) -> Leg? {
+  var traveled = 0, jumped = 0, unseen = 0, seconds = 0
+  for i in 1..path.size {
+    (before, after) = (path[i - 1], path[i])
+    step = heading.sign * (after.row - before.row)
+    if is_unseen(field, before, after) {
+      unseen += step
+      continue
     }
+
+    seconds += cell_seconds
+    if is_jump(jam, before, after) { jumped += step } else { traveled += step }
   }
 
-  rows = min(heading.sign * (end.row - start.row), heading.sign * stepped)
+  rows = traveled + min(jumped, 0) + min(unseen, 0)
   if rows <= 0 { return none }
-  Leg { meters: rows * cell_meters, seconds: (end.column - start.column) * cell_seconds }
+  Leg { meters: rows * cell_meters, seconds }
+}
+
+// A tail that's just short of hatching may really be behind it, so the next row upstream counts.
+fn is_unseen(field: Field, before: Cell, after: Cell) -> Bool {
+  for row in min(before.row, after.row) - 1..=max(before.row, after.row) {
+    if [before, after].any(end => field.is_hatched(Cell { ..end, row })) { return true }
+  }
+
+  false
 }
 
 fn split_at_jumps(jam: Region, path: [Cell]) -> List<List<Cell>> {

@@ -206,3 +206,28 @@ test "the drawn queues have still tails that hatching shifts, and moving ones th
   (moves, is_shifted) = (each(false, true), each(false, true))
   expect kinds.count(kind => kind == (moves, is_shifted)) >= 5
 }
+
+fn growth_below(upstream: [Text]) -> Leg? {
+  head: List<Text> = ["##############"]
+  tail_in(sketch(head + upstream)).growth
+}
+
+test "a step is unseen if hatching is just upstream of it, but not if the map's edge is" {
+  expect growth_below(["............##"]) == Leg { meters: 100, seconds: 360 }
+  expect growth_below(["...?........##"]) == Leg { meters: 100, seconds: 300 }
+  expect growth_below(["............##", each("...........?..", "............?.")]) is none
+  expect growth_below(["............##", "???????????..?", "??????????????"])
+    == Leg { meters: 100, seconds: 360 }
+}
+
+test "hatching doesn't make up for a branch that cleared" {
+  tail = tail_in(sketch([
+    "########################",
+    ".##...............??####",
+    "..##..............??####",
+    "...############...??####",
+    "..................??####",
+    "........................",
+  ]))
+  expect tail.growth is none
+}
