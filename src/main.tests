@@ -1076,3 +1076,45 @@ test "a tail's retreat leaves out the distance and time that hatching hid" with 
        Worst crossing: 5.7 km in 29 min, joining at 06:25
     """)
 }
+
+test "five lost rows don't turn a passing wave into a bottleneck" with scenarios {
+  posts = [2, 4, 6, 8].map(km => Post {
+    km,
+    queued: (60 - 4 * km, 68 - 4 * km),
+    lost: if km == 6 { [(39, 44)] } else { [] },
+  })
+
+  expected = """
+    Traffic jams in spacetime
+    K2+000 to K8+100, 2027-01-08 06:20 to 07:00
+    4 sensors, with 3% of the map too far from a working one
+    2 jams cost 94 vehicle-hours
+
+    Cause not seen: 94 vehicle-hours, 100% of the delay, in 2 jams
+
+    """
+  expect bottlenecks_of("sensor,km,time,speed,count\n" + rows_of(posts, 60, since: 20).join(""))
+    == CommandResult { stdout: expected }
+}
+
+test "five lost rows don't hide a lasting bottleneck" with scenarios {
+  posts = [
+    Post { km: 0 },
+    Post { km: 2, queued: (5, 40) },
+    Post { km: 4, lost: [(20, 25)] },
+    Post { km: 6 },
+  ]
+  expect_report(rows_of(posts, 45), """
+    K0+000 to K6+100, 2027-01-08 06:00 to 06:45
+    4 sensors, with 3% of the map too far from a working one
+    1 jam cost 73 vehicle-hours
+
+    1. K2+750: 73 vehicle-hours
+       2027-01-08 06:03 to 06:41, up to 1.8 km long
+       Bottleneck near K2+750, between S2 and S4
+       Tail ran upstream 1.4 km in 6 min, at 15.3 km/h
+       Tail reached K1+250 at 06:09
+       Tail drew back 0.1 km in 2 min, at 3.0 km/h
+       Worst crossing: at least 1.8 km and 5 min, joining at 06:18
+    """)
+}
