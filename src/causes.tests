@@ -1,4 +1,5 @@
 import random
+import ./field { Spot }
 import ./helpers { only_jam, sensor, sketch, usual }
 
 fn cause_in(map: Field) -> Cause { find(map, usual.slow, only_jam(map)) }
@@ -102,4 +103,61 @@ test "an outage that hatches nothing only widens the gap that's blamed" (seed: u
 
 test "a glimpse through hatching doesn't make a bottleneck" {
   expect cause_in(sketch(["..............", "??????..??????", ".############."])) is :hidden(_)
+}
+
+// What's ahead of a head that stands in row 2. Where no sensor is working, the gap is wider.
+type Ahead = watched | widened | hatched
+
+test "only the time when its gap was unhatched makes a bottleneck" (seed: u64) {
+  var rng = random.new(seed)
+  columns = Ahead.all.flat_map(ahead => List.filled(rng.below(10), ahead))
+  var ahead = columns + List.filled(max(10 - columns.size, 0), Ahead.watched)
+  rng.shuffle(edit ahead)
+
+  hatched_row = 3 + rng.below(2)
+  var map = helpers.marked(ahead.size, 6, (column, row) => {
+    if row == hatched_row and ahead[column] is :hatched { return :hatched }
+    if row <= 2 { :jammed } else { :free }
+  })
+
+  for column, edit snapshot in map.columns {
+    if ahead[column] is :watched { continue }
+    snapshot.working.retain(spot => not (250 < spot.position < 550))
+    if ahead[column] is :widened {
+      snapshot.working.insert(3, Spot { position: 450, speed: 800 })
+    }
+  }
+
+  [watched, widened, hatched] =
+    Ahead.all.map(kind => ahead.count(each => each == kind)) else panic("there are three kinds")
+  cause = cause_in(map)
+  if watched + widened < 10 or hatched > max(watched, widened) {
+    expect cause is :hidden(_)
+  } else if hatched < max(watched, widened) {
+    expect cause is :bottleneck(Site { upstream: 250, .. })
+  }
+}
+
+test "a wave that passes for a bottleneck still does without its time behind hatching" (seed: u64) {
+  var rng = random.new(seed), posts: List<Position> = [0]
+  for i in 0..4 { posts.push(posts[i] + 1500 + rng.below(500)) }
+  (broken, length, out_minutes) = (1 + rng.below(3), 5 + rng.below(8), 3 + rng.below(8))
+  early = rng.below(out_minutes + 1)
+  sensors = List.filled_by(posts.size, i => sensor(posts[i], 60, now => {
+    since_head = now - (posts[4] - posts[i]) / 250 - length
+    if i == broken and 0 <= since_head + early < out_minutes { return none }
+    if -length <= since_head < 0 { 10 } else { 80 }
+  }))
+
+  map = field.fill(sensors, grid.Grid { ..area, rows: posts[4] / 100 + 1 }, 1000)
+  for jam in regions.ranked_jams(map, usual) {
+    if find(map, usual.slow, jam) is not :bottleneck(_) { continue }
+    seen = jam.heads().filter(head => {
+      gap = sensors_around(map, usual.slow, head)
+      rows = map.columns[head.column].rows
+      not rows[(gap.upstream else 0) / 100..(gap.downstream else posts[4]) / 100 + 1].has(none)
+    })
+
+    expect find(map, usual.slow, Region { ..jam, cells: seen }) is :bottleneck(_) | :hidden(_)
+  }
 }
