@@ -20,7 +20,7 @@
     its post. Without `--near`, it's only named for one in its gap.
 11. `--near` changes only names, and never a jam, place, delay or rank.
 12. `sample` never changes a file that's already there.
-13. Hatching never adds to a tail's travel.
+13. Hatching never adds to a tail's travel, and never supplies the 5 minutes that make a bottleneck.
 
 ## Other rules
 - A cell is 100 m by 30 s. A map of over 100 million cells is refused, since that's usually a
@@ -59,6 +59,9 @@
 - A jam's cause is the gap between neighboring working sensors where its head stood longest,
   including time when an outage widened that gap. If it was mostly widened, the wider gap is given.
   If the head never stood for 5 minutes, the jam is a wave, traced to where it began.
+- A bottleneck also needs a head that stood at that place for 5 minutes while none of its gap was
+  hatched, or else the cause is not seen. That's the gap as it was at each moment, widened or not.
+  If no sensor was working on one side, it runs to the map's edge, which isn't hatching.
 - A jam's length is the most road that it filled at once, without any free road between its parts.
 - A tail's speeds are means, to and from its farthest point. Distance that it gained by a jump from
   one branch of the jam to another isn't counted, unless it drew back over road that had all cleared

@@ -19,7 +19,7 @@ pub fn Site.estimate(self, grid: Grid) -> Int { max(grid.middle_position(@cell.r
 pub type Cause =
   | bottleneck(Site)
   | passing_wave(Site)  // the head never stood still, and this is where it began
-  | hidden(head: Cell)  // the head stood where the road ahead is hatched or off the map
+  | hidden(head: Cell)  // the head seemed to stand, but at hatching or the map's edge
   | began_unseen        // the head never stood still, and the jam came from out of sight
 
 // The place that's blamed, if any is.
@@ -72,7 +72,9 @@ pub fn find(field: Field, slow: Speed, jam: Region) -> Cause {
   claim if result.site() is some(site) { jam.cells.has(site.cell) and is_in_sight(field, site) }
 
   heads = jam.heads()
-  if standing_head(field, slow, heads) is some(head) {
+  if longest_stay(field, slow, heads) is some(stay) {
+    head = typical_head(field, slow, heads, stay.gap)
+    if stay.seen_seconds < min_standing_seconds { return :hidden(head) }
     return if site_of(field, slow, head) is some(site) { :bottleneck(site) } else { :hidden(head) }
   }
 
@@ -93,13 +95,23 @@ fn Gap.encloses(self, inner: Gap) -> Bool {
     and (inner.downstream else after) <= (@downstream else after)
 }
 
-data Stay { gap: Gap, seconds: Int }
+fn Gap.has_hatching(self, field: Field, column: Int) -> Bool {
+  first_row = @upstream.map(position => field.grid.row_at(position)) else 0
+  last_row = @downstream.map(position => field.grid.row_at(position)) else (field.grid.rows - 1)
+  for row in first_row..=last_row {
+    if field.is_hatched(Cell { column, row }) { return true }
+  }
 
-// A typical one of the heads in the gap where they stood longest.
-fn standing_head(field: Field, slow: Speed, heads: [Cell]) -> Cell? {
-  claim if result is some(head) { heads.has(head) }
+  false
+}
 
-  gap = try standing_gap(heads.group_by(head => sensors_around(field, slow, head)))
+// How long the head stood, and for how much of that none of its gap was hatched. A head that moves
+// behind hatching seems to stand just short of it.
+data Stay { gap: Gap, seconds: Int, seen_seconds: Int }
+
+fn typical_head(field: Field, slow: Speed, heads: [Cell], gap: Gap) -> Cell {
+  claim heads.has(result)
+
   longest = heads.filter(head => sensors_around(field, slow, head) == gap)
   median_row = longest.map(head => head.row).sorted()[longest.size / 2]
   typical = longest.filter(head => head.row == median_row)
@@ -109,19 +121,30 @@ fn standing_head(field: Field, slow: Speed, heads: [Cell]) -> Cell? {
 // While a sensor is out, a head that hasn't moved is in a wider gap, so that time counts for the
 // same place. Of the gaps around the place, the one that was seen for longest is returned, so that
 // a glimpse of a head isn't enough to blame road that was mostly hatched.
-fn standing_gap(heads: Map<Gap, List<Cell>>) -> Gap? {
-  stays = heads.map((gap, cells) => Stay { gap, seconds: max(standing_seconds(cells), 0) })
+fn longest_stay(field: Field, slow: Speed, heads: [Cell]) -> Stay? {
+  stays = heads.group_by(head => sensors_around(field, slow, head)).map((gap, cells) => Stay {
+    gap,
+    seconds: standing_seconds(cells),
+    seen_seconds: standing_seconds(cells.filter(head => not gap.has_hatching(field, head.column))),
+  })
+
   places = stays.map(inner => stays.filter(stay => stay.gap.encloses(inner.gap)))
   longest = try places.max_by(place => place.sum(stay => stay.seconds))
-  if longest.sum(stay => stay.seconds) < min_standing_seconds { return none }
-  longest.max_by(stay => stay.seconds)?.gap
+  seconds = longest.sum(stay => stay.seconds)
+  if seconds < min_standing_seconds { return none }
+  Stay {
+    gap: (try longest.max_by(stay => stay.seconds)).gap,
+    seconds,
+    seen_seconds: longest.sum(stay => stay.seen_seconds),
+  }
 }
 
 // Even a head that never stops spends a while in a wide gap, so that time doesn't count.
 fn standing_seconds(heads: [Cell]) -> Int {
-  rows = heads.map(head => head.row).sorted()
-  meters = (rows[rows.size - 1] - rows[0]) * cell_meters
-  heads.size * cell_seconds - field.wave_seconds(-meters, jam_wave_kmh)
+  rows = heads.map(head => head.row)
+  (some(lowest), some(highest)) = (rows.min(), rows.max()) else return 0
+  crossing_seconds = field.wave_seconds((lowest - highest) * cell_meters, jam_wave_kmh)
+  max(heads.size * cell_seconds - crossing_seconds, 0)
 }
 
 // The jam ends between the middles of its head and of the cell ahead. If there's a sensor in that
