@@ -773,9 +773,7 @@ test "--near names a jam for the nearest interchange, unless one is in its gap" 
     1. 望海桥: 26 vehicle-hours
        2027-01-08 07:06 to 07:21, up to 1.0 km long
        Bottleneck near K1+350, between C and D
-       Tail ran upstream 0.2 km in 90 s, at 8.0 km/h
        Tail reached K0+450 at 07:08
-       Tail drew back 0.1 km in 30 s, at 12.0 km/h
        Worst crossing: 1.0 km in 3 min, joining at 07:15
 
     """
@@ -795,17 +793,13 @@ test "an interchange is near at exactly --near meters, and not at one more" with
     1. 石门桥: 26 vehicle-hours
        2027-01-08 07:06 to 07:21, up to 1.0 km long
        Bottleneck near K1+350, between C and D
-       Tail ran upstream 0.2 km in 90 s, at 8.0 km/h
        Tail reached K0+450 at 07:08
-       Tail drew back 0.1 km in 30 s, at 12.0 km/h
        Worst crossing: 1.0 km in 3 min, joining at 07:15
 
     2. K3+750: 5.0 vehicle-hours
        2027-01-08 07:08 to 07:19, up to 0.4 km long
        Bottleneck near K3+750, between G and H
-       Tail ran upstream 0.2 km in 90 s, at 8.0 km/h
        Tail reached K3+450 at 07:10
-       Tail drew back 0.1 km in 30 s, at 12.0 km/h
        Worst crossing: 0.4 km in 50 s, joining at 07:13
 
     """
@@ -824,9 +818,7 @@ test "of two interchanges that are as near, the one that traffic passes first wi
     1. 望海桥: 26 vehicle-hours
        2027-01-08 07:06 to 07:21, up to 1.0 km long
        Bottleneck near K11+050, between C and D
-       Tail ran upstream 0.2 km in 90 s, at 8.0 km/h
        Tail reached K11+950 at 07:08
-       Tail drew back 0.1 km in 30 s, at 12.0 km/h
        Worst crossing: 1.0 km in 3 min, joining at 07:15
 
     """
@@ -858,7 +850,6 @@ test "--near names a wave, but not a cause that wasn't seen" with scenarios {
     2. Cause not seen: 3.3 vehicle-hours
        2027-01-08 07:20 to 07:27, up to 0.3 km long
        No working sensor close enough beyond K4+850
-       Tail ran upstream 0.2 km in 90 s, at 8.0 km/h
        Tail reached K4+650 at 07:21
        Worst crossing: at least 0.3 km and 43 s, joining at 07:22
 
@@ -1114,7 +1105,70 @@ test "five lost rows don't hide a lasting bottleneck" with scenarios {
        Bottleneck near K2+750, between S2 and S4
        Tail ran upstream 1.4 km in 6 min, at 15.3 km/h
        Tail reached K1+250 at 06:09
-       Tail drew back 0.1 km in 2 min, at 3.0 km/h
        Worst crossing: at least 1.8 km and 5 min, joining at 06:18
     """)
+}
+
+// Its tail runs upstream from K6 at 15 km/h, and then it clears everywhere at once.
+fn vanishing_queue() -> List<Text> {
+  posts = List.filled_by(8, km => Post {
+    km,
+    queued: if 1 <= km <= 6 {
+      (28 - 4 * km, if km == 6 { 35 } else { 34 })
+    } else {
+      (0, 0)
+    },
+  })
+
+  rows_of(posts, 42)
+}
+
+test "a queue that clears everywhere at once isn't given a retreat" with scenarios {
+  expect_report(vanishing_queue(), """
+    K0+000 to K7+100, 2027-01-08 06:00 to 06:42
+    8 sensors, with 0% of the map too far from a working one
+    1 jam cost 299 vehicle-hours
+
+    1. K6+350: 299 vehicle-hours
+       2027-01-08 06:04 to 06:35, up to 5.8 km long
+       Bottleneck near K6+350, between S6 and S7
+       Tail ran upstream 5.4 km in 23 min, at 14.4 km/h
+       Tail reached K0+650 at 06:26
+       Worst crossing: 3.6 km in 17 min, joining at 06:17
+    """)
+}
+
+// Its tail draws back 6 km in 6 minutes.
+fn racing_queue() -> List<Text> {
+  posts = List.filled_by(9, km => Post {
+    km,
+    queued: if 1 <= km <= 7 { (32 - 4 * km, 35 + km) } else { (0, 0) },
+  })
+
+  rows_of(posts, 50)
+}
+
+test "a tail isn't given a speed over --free" with scenarios {
+  expected = """
+    K0+000 to K8+100, 2027-01-08 06:00 to 06:50
+    9 sensors, with 0% of the map too far from a working one
+    1 jam cost 348 vehicle-hours
+
+    1. K7+350: 348 vehicle-hours
+       2027-01-08 06:04 to 06:42, up to 6.8 km long
+       Bottleneck near K7+350, between S7 and S8
+       Tail ran upstream 6.4 km in 27 min, at 14.5 km/h
+       Tail reached K0+650 at 06:30
+       Worst crossing: 4.2 km in 20 min, joining at 06:19
+    """
+  expect_report(racing_queue(), expected, " --free 45")
+}
+
+test "the picture's text has the report's lines on a tail" with scenarios {
+  (rows, free, has_retreat) =
+    each((vanishing_queue(), 250, false), (racing_queue(), 59, false), (racing_queue(), 60, true))
+  command = each("report", "draw")
+  readings = "sensor,km,time,speed,count\n" + rows.join("")
+  output = run_on("{command} --free {free}", readings, "").stdout
+  expect output.contains("Tail ran upstream") and output.contains("Tail drew back") == has_retreat
 }
