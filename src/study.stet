@@ -37,6 +37,7 @@ pub type Study {
   claim counts_delay_once(@jams, @field, @settings.thresholds)
   claim has_worst_first(@jams)
   claim every jam in @jams { blames_only_what_was_seen(jam, @field, @sensors) }
+  claim every jam in @jams { jam.tail.is_believable(@settings.thresholds.free) }
   claim blockages.misses_none(@blockages, @sensors, @field.grid)
 
 // No lasting slow region is split, joined to another or left out, and nothing else is a jam.
@@ -122,6 +123,7 @@ fn find_jams(speeds: Field, thresholds: Thresholds) -> List<Jam> {
   claim are_the_lasting_regions(result, speeds, thresholds)
   claim counts_delay_once(result, speeds, thresholds)
   claim has_worst_first(result)
+  claim every jam in result { jam.tail.is_believable(thresholds.free) }
   claim every jam in result {
     if jam.cause.site() is some(site) {
       jam.region.cells.has(site.cell) and causes.is_in_sight(speeds, site)
@@ -140,6 +142,7 @@ fn find_jams(speeds: Field, thresholds: Thresholds) -> List<Jam> {
 
 fn examine(speeds: Field, thresholds: Thresholds, region: Region) -> Jam {
   claim identical(result.region, region)
+  claim result.tail.is_believable(thresholds.free)
 
   Jam {
     region,

@@ -21,6 +21,15 @@ pub data Tail {
   leaves_sight: Bool,  // it met hatching or the map's edge, so it may have gone farther
 }
 
+// Each leg lasts 5 minutes, and is no faster than `free`, which is in tenths of a km/h.
+pub spec fn Tail.is_believable(self, free: Int) -> Bool {
+  every travel in [@growth, @retreat] {
+    if travel is some(leg) {
+      leg.seconds >= 300 and 10 * 3600 * leg.meters <= free * 1000 * leg.seconds
+    }
+  }
+}
+
 pub fn trace(field: Field, jam: Region) -> Tail {
   path = jam.tails()
   farthest = path.min_by(cell => (cell.row, cell.column)) else panic("a jam has cells")
