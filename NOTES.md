@@ -70,6 +70,8 @@
   upstream of that, is hatched at the step's start or end, even if it covers no distance. The map's
   edge isn't hatching. An unseen step adds neither distance nor time to a tail's travel. If a leg's
   unseen steps add up to a move the other way, that comes off its distance, as it does for jumps.
+- "Tail ran upstream" or "Tail drew back" is left out if its seen steps take under 5 minutes, or its
+  speed is over `--free`, both judged before rounding.
 - A tail that touches hatching or the map's edge "may have gone farther", and a worst crossing that
   runs into either is given as "at least". Delay is only counted where it was seen.
 - A sample journey sets off at each labeled time. A car crosses hatching at the free speed, where

@@ -147,7 +147,7 @@ fn examine(speeds: Field, thresholds: Thresholds, region: Region) -> Jam {
   Jam {
     region,
     cause: causes.find(speeds, thresholds.slow, region),
-    tail: tails.trace(speeds, region),
+    tail: tails.trace(speeds, thresholds.free, region),
     worst_crossing: journeys.worst_crossing(speeds, thresholds.free, region),
   }
 }

@@ -3,6 +3,9 @@ import ./clock
 import ./field { Field }
 import ./grid { Cell, cell_meters, cell_seconds }
 import ./regions { Region }
+import ./sensors { Speed, kmh }
+
+const min_leg_seconds = 5 * clock.minute
 
 // Smoothing trails a wisp of the jam behind each sensor that clears, for up to about this long.
 const wisp_columns = 5 * clock.minute / cell_seconds
@@ -30,7 +33,21 @@ pub spec fn Tail.is_believable(self, free: Int) -> Bool {
   }
 }
 
-pub fn trace(field: Field, jam: Region) -> Tail {
+pub fn trace(field: Field, free: Speed, jam: Region) -> Tail {
+  claim result.is_believable(free)
+
+  tail = measure(field, jam)
+  Tail { ..tail, growth: believed(tail.growth, free), retreat: believed(tail.retreat, free) }
+}
+
+// A queue that forms or clears everywhere at once only seems to travel, briefly or very fast.
+fn believed(measured: Leg?, free: Speed) -> Leg? {
+  leg = try measured
+  is_too_fast = leg.meters * clock.hour * kmh > free * 1000 * leg.seconds
+  if leg.seconds < min_leg_seconds or is_too_fast { none } else { leg }
+}
+
+fn measure(field: Field, jam: Region) -> Tail {
   path = jam.tails()
   farthest = path.min_by(cell => (cell.row, cell.column)) else panic("a jam has cells")
   turn = path.min_by(cell => (cell.row, -cell.column)) else panic("a jam has cells")

@@ -1,7 +1,7 @@
 import random
 import ./helpers { only_jam, sensor, sketch }
 
-fn tail_in(map: Field) -> Tail { trace(map, only_jam(map)) }
+fn tail_in(map: Field) -> Tail { measure(map, only_jam(map)) }
 
 fn Tail.rows(self) -> List<List<Int>> { @strokes.map(stroke => stroke.map(cell => cell.row)) }
 
@@ -107,8 +107,8 @@ test "a tail's retreat is recovered from unevenly spaced sensors" (seed: u64) {
 
   area = grid.Grid { start: 0, origin: 0, columns: 600, rows: posts[20] / 100 }
   map = field.fill(sensors, area, 1000)
-  retreat =
-    trace(map, regions.ranked_jams(map, helpers.usual)[0]).retreat else panic("the tail moved")
+  retreat = trace(map, helpers.usual.free, regions.ranked_jams(map, helpers.usual)[0]).retreat
+    else panic("the tail moved")
   expect retreat.kmh().is_near(F64(planted_kmh), 0.1 * F64(planted_kmh))
 }
 
@@ -154,7 +154,7 @@ fn Queue.tail(self) -> Tail {
   jam = regions.ranked_jams(map, helpers.usual)
       .first_where(each => each.has(Cell { column: 0, row: head_row }))
     else panic("the head is never hatched")
-  trace(map, jam)
+  measure(map, jam)
 }
 
 test "hatching never gives a tail more travel than was planted" (seed: u64) {
@@ -230,4 +230,16 @@ test "hatching doesn't make up for a branch that cleared" {
     "........................",
   ]))
   expect tail.growth is none
+}
+
+test "a leg is kept at exactly 5 minutes or --free, and neither is rounded first" {
+  (meters, seconds, free_kmh, is_kept) = each(
+    (100, 300, 80, true),
+    (100, 270, 80, false),
+    (5000, 300, 60, true),
+    (5100, 300, 60, false),
+    (200_100, 12_000, 60, false),
+  )
+  leg = Leg { meters, seconds }
+  expect believed(leg, free_kmh * kmh) == if is_kept { leg } else { none }
 }
