@@ -223,10 +223,14 @@ pub fn screen(sensor: Sensor) -> Screened {
   }
 
   // An error code is left out like a lost row, unless it's already rejected as part of a fault.
-  possible = sensor.readings.filter(
-    reading => not has_error_code(reading, interval) or is_faulty(reading, faults)
-  )
-  readings = possible.filter(reading => not is_faulty(reading, faults))
+  faulty = FaultIndex(faults)
+  prove every reading: Reading {
+    is_in_fault(reading, faulty.outermost) == is_in_fault(reading, faults)
+  }
+
+  possible =
+    sensor.readings.filter(reading => not has_error_code(reading, interval) or faulty.has(reading))
+  readings = possible.filter(reading => not faulty.has(reading))
   stops: List<Stop> = if interval is some(seconds) {
     find_stops(possible, readings, seconds)
   } else {
@@ -244,8 +248,43 @@ pub fn screen(sensor: Sensor) -> Screened {
   }
 }
 
-fn is_faulty(reading: Reading, faults: [Fault]) -> Bool {
-  faults.any(fault => fault.start <= reading.time < fault.end)
+// A sensor can have tens of thousands of faults in a year, so they're searched by halves. With none
+// inside an earlier one, the last that starts by some time is also the one that ends latest.
+type FaultIndex { outermost: List<Fault> }
+  claim every j in 0..@outermost.size {
+    every i in 0..j {
+      @outermost[i].start <= @outermost[j].start and @outermost[i].end < @outermost[j].end
+    }
+  }
+
+fn FaultIndex.new(faults: [Fault]) -> FaultIndex {
+  claim every fault in result.outermost { faults.has(fault) }
+  claim every fault in faults { covers(result.outermost, fault.start, fault.end) }
+
+  var outermost = List<Fault>()
+  by_start = faults.sorted_by(fault => fault.start)
+  for index, fault in by_start {
+    invariant every kept in outermost { by_start[..index].has(kept) }
+    invariant every done in by_start[..index] { covers(outermost, done.start, done.end) }
+
+    if outermost.last() is some(last) and fault.end <= last.end { continue }
+    outermost.push(fault)
+  }
+
+  FaultIndex { outermost }
+}
+
+fn FaultIndex.encloses(self, start: Int, end: Int) -> Bool {
+  claim result == covers(@outermost, start, end)
+
+  begun = @outermost.partition_point(fault => fault.start <= start)
+  begun > 0 and end <= @outermost[begun - 1].end
+}
+
+fn FaultIndex.has(self, reading: Reading) -> Bool {
+  claim result == is_in_fault(reading, @outermost)
+
+  @encloses(reading.time, reading.time + 1)
 }
 
 fn has_error_code(reading: Reading, interval: Interval?) -> Bool {
@@ -420,11 +459,8 @@ fn add_new(edit faults: List<Fault>, found: [Fault]) {
   claim every fault in old faults { faults.has(fault) }
   claim every fault in found { covers(faults, fault.start, fault.end) }
 
-  for fault in found {
-    if not faults.any(known => known.start <= fault.start and fault.end <= known.end) {
-      faults.push(fault)
-    }
-  }
+  known = FaultIndex(faults)
+  faults += found.filter(fault => not known.encloses(fault.start, fault.end))
 }
 
 fn Symptom.faults_in(self, readings: [Reading], interval: Interval) -> List<Fault> {
