@@ -40,9 +40,8 @@ pub fn spreadsheet(study: Study) -> Text {
 
   if not ranking.unseen.is_empty() {
     labels: List<Text> = ["", "Cause not seen", "", "", ""]
-    daily = dates.map(
-      midnight => days.delay_on(midnight, ranking.unseen).map(report.hours_to_a_tenth) else ""
-    )
+    delays = days.daily_delays(ranking.unseen)
+    daily = dates.map(midnight => delays.get(midnight).map(report.hours_to_a_tenth) else "")
     sheet.write_row(labels + totals(ranking.unseen) + daily)
   }
 

@@ -23,15 +23,48 @@ pub data TypicalJam { time_of_day: Int, seconds: Int }
 pub data History { typical: TypicalJam, days: List<Day> }
 
 // The midnight that begins each date that the map covers any of.
-pub fn dates(grid: Grid) -> List<Int> {
-  first = grid.start.floor_div(day)
-  List.filled_by(grid.time(grid.columns).ceil_div(day) - first, index => (first + index) * day)
+pub fn dates(grid: Grid) -> List<Int> { midnights(grid.start, grid.time(grid.columns)) }
+
+fn midnights(start: Int, end: Int) -> List<Int> {
+  claim every time: Int {
+    result.has(time) == (is_midnight(time) and start < time + 24 * 3600 and time < end)
+  }
+
+  first = start.floor_div(day)
+  times = List.filled_by(end.ceil_div(day) - first, index => (first + index) * day)
+  prove every time: Int {
+    if is_midnight(time) and start < time + day and time < end {
+      times.get(time.floor_div(day) - first) == time
+    }
+  }
+
+  times
 }
 
-// A jam counts whole on the date when it began.
-pub fn delay_on(midnight: Int, jams: [Episode]) -> Int? {
-  begun = jams.filter(jam => midnight <= jam.start < midnight + day)
-  if begun.is_empty() { none } else { places.total_delay(begun) }
+// A jam counts whole on the date when it began. Each date is given by its midnight.
+pub fn daily_delays(jams: [Episode]) -> Map<Int, Int> {
+  claim are_the_delays(result, jams)
+
+  var delays = Map<Int, Int>()
+  for index, jam in jams {
+    invariant are_the_delays(delays, jams[..index])
+
+    delays.get_or_insert(jam.start.floor_div(day) * day, 0) += jam.delay
+  }
+
+  delays
+}
+
+spec fn is_midnight(time: Int) -> Bool { time.floor_mod(24 * 3600) == 0 }
+
+spec fn are_the_delays(delays: Map<Int, Int>, jams: [Episode]) -> Bool {
+  every midnight: Int {
+    if is_midnight(midnight) {
+      delays.has(midnight) == jams.any(jam => began_on(midnight, jam))
+        and (delays.get(midnight) else 0)
+          == places.cost(jams.filter(jam => began_on(midnight, jam)))
+    }
+  }
 }
 
 spec fn began_on(midnight: Int, jam: Episode) -> Bool { 0 <= jam.start - midnight < 24 * 3600 }
@@ -80,6 +113,9 @@ spec fn is_fair(
   }
 }
 
+// It's gathered once for a place, so that no date has to search all the jams and blockages.
+data Evidence { delays: Map<Int, Int>, blocked: Set<Int>, working: List<Bool> }
+
 pub fn history(study: Study, place: Place) -> History {
   claim result.days.size == dates(study.field.grid).size
   claim every i, midnight in dates(study.field.grid) {
@@ -87,24 +123,37 @@ pub fn history(study: Study, place: Place) -> History {
   }
 
   typical = typical_jam(place.jams)
-  working = both_working(study, place.gap)
-  days = dates(study.field.grid).map(midnight => judge(study, place, typical, working, midnight))
+  evidence = Evidence {
+    delays: daily_delays(place.jams),
+    blocked: blocked_dates(study, place.gap),
+    working: both_working(study, place.gap),
+  }
+
+  days = dates(study.field.grid).map(midnight => judge(study, place, typical, evidence, midnight))
   History { typical, days }
 }
 
-fn judge(study: Study, place: Place, typical: TypicalJam, working: [Bool], midnight: Int) -> Day {
-  proved require is_true_to_sensors(working, study, place.gap)
+fn judge(
+  study: Study,
+  place: Place,
+  typical: TypicalJam,
+  evidence: Evidence,
+  midnight: Int,
+) -> Day {
+  proved require is_midnight(midnight), are_the_delays(evidence.delays, place.jams)
+  proved require evidence.blocked.has(midnight) or is_open_all_day(study, place.gap, midnight)
+  proved require is_true_to_sensors(evidence.working, study, place.gap)
   claim is_fair(result, study, place, typical, midnight)
 
-  if delay_on(midnight, place.jams) is some(delay) { return :jammed(delay) }
-  if is_blocked(study, place.gap, midnight) { return :unwatched }
+  if evidence.delays.get(midnight) is some(delay) { return :jammed(delay) }
+  if evidence.blocked.has(midnight) { return :unwatched }
 
   // Time that's off the map wasn't seen.
   (area, start) = (study.field.grid, midnight + typical.time_of_day)
   first = area.column_at(start).clamp(0, area.columns)
   beyond = area.column_at(start + typical.seconds).clamp(0, area.columns)
-  seen = working[first..beyond].count(is_working => is_working) * grid.cell_seconds
-  proof counts_only_watched(working, study, place.gap, first, beyond)
+  seen = evidence.working[first..beyond].count(is_working => is_working) * grid.cell_seconds
+  proof counts_only_watched(evidence.working, study, place.gap, first, beyond)
   if 2 * seen >= typical.seconds { :clear } else { :unwatched }
 }
 
@@ -147,15 +196,23 @@ fn both_working(study: Study, gap: Gap) -> List<Bool> {
 }
 
 // A blockage's bounds may take in road and time that aren't marked, so this goes by its parts.
-fn is_blocked(study: Study, gap: Gap, midnight: Int) -> Bool {
-  study.blockages.any(
-    blockage => blockage.parts.any(
-      part => part.upstream < gap.downstream
-        and gap.upstream < part.downstream
-        and part.start < midnight + day
-        and midnight < part.end
-    )
-  )
+fn blocked_dates(study: Study, gap: Gap) -> Set<Int> {
+  claim every midnight: Int {
+    if is_midnight(midnight) {
+      result.has(midnight) or is_open_all_day(study, gap, midnight)
+    }
+  }
+
+  var blocked = Set<Int>()
+  for blockage in study.blockages {
+    for part in blockage.parts {
+      if part.upstream < gap.downstream and gap.upstream < part.downstream {
+        blocked.extend(midnights(part.start, part.end))
+      }
+    }
+  }
+
+  blocked
 }
 
 pub fn History.jammed_days(self) -> Int { @days.count(each => each is :jammed(_)) }

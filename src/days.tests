@@ -86,7 +86,8 @@ fn check_days(found: Study) -> List<Day> {
   }
 
   // No delay is lost or doubled on its way from the jams to the days.
-  unseen = dates(found.field.grid).sum(midnight => delay_on(midnight, ranking.unseen) else 0)
+  delays = daily_delays(ranking.unseen)
+  unseen = dates(found.field.grid).sum(midnight => delays.get(midnight) else 0)
   expect all_days.sum(each => if each is :jammed(delay) { delay } else { 0 }) + unseen
     == found.jams.sum(jam => jam.region.delay)
   all_days
