@@ -1,10 +1,5 @@
 # Notes
 
-## Open questions
-- Should `--near` name a jam for an interchange on hatched road? The ticket asks for the nearest one,
-  but SPEC.md says that a hatched area is never blamed (rule 3). So that one is passed over, and the
-  jam takes the next nearest within `--near`, or keeps its post.
-
 ## Rules that must always hold
 1. Each slow cell belongs to at most one jam, so no delay is counted twice.
 2. An area that's too far from a working sensor is hatched, and no other area is.
@@ -97,6 +92,7 @@
   The warnings are worded as in the report, and go to standard error even with `-o`.
 - The calendar's shades divide the range from nothing to the worst day that it shows into equal
   steps. Its weekends are Saturday and Sunday, whatever the holidays. Beyond a year it gets wider.
+- In every command, time grows in step with the file, and faults no more than about double it.
 - `-o` refuses to overwrite an input.
 - If only one of `sample`'s files is there, with the right contents, it writes the other. A folder,
   a pipe or a broken link with either name counts as other contents.

@@ -2,7 +2,7 @@
 """Times bottlenecks on four years of a road that's blocked every 20 minutes, and on the same road
 left open. Its 18 places only jam on the first day, so every other date is checked for a blockage.
 
-It takes a few minutes and 4 GB. Run it in an empty folder, with the built program's path in PROGRAM.
+It takes a few minutes and 4 GB. Run it in an empty folder, with the program's path in PROGRAM.
 """
 import datetime
 import os
