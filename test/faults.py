@@ -1,6 +1,7 @@
 #!/usr/bin/env python3
 """Times the built program on a year of readings, with and without faults."""
 import datetime
+import functools
 import os
 import resource
 import subprocess
@@ -55,7 +56,8 @@ def write(values, days):
     return name
 
 
-def seconds(*arguments):
+@functools.cache
+def seconds(_attempt, *arguments):
     """The processor's time, which other work on the machine disturbs less than the clock's."""
     before = resource.getrusage(resource.RUSAGE_CHILDREN)
     subprocess.run([os.environ["PROGRAM"], *arguments], check=True, stdout=subprocess.DEVNULL)
@@ -66,9 +68,9 @@ def seconds(*arguments):
 def expect_at_most(ratio, slow, quick, command, *options):
     """Noise only adds time, so each file gets the best of up to five runs."""
     times = {slow: [], quick: []}
-    for _ in range(5):
+    for attempt in range(5):
         for name in times:
-            times[name].append(seconds(command, name, *options))
+            times[name].append(seconds(attempt, command, name, *options))
         if min(times[slow]) <= ratio * min(times[quick]):
             return
     raise AssertionError(f"{command} {' '.join(options)} took {times}")
