@@ -1,6 +1,8 @@
 import random
 import ./field { Spot }
-import ./helpers { only_jam, sensor, sketch, usual }
+import ./testing/default_thresholds { usual }
+import ./testing/screened_sensors { sensor }
+import ./testing/sketched_maps { only_jam, sketch }
 
 fn cause_in(map: Field) -> Cause { find(map, usual.slow, only_jam(map)) }
 
@@ -115,7 +117,7 @@ test "only the time when its gap was unhatched makes a bottleneck" (seed: u64) {
   rng.shuffle(edit ahead)
 
   hatched_row = 3 + rng.below(2)
-  var map = helpers.marked(ahead.size, 6, (column, row) => {
+  var map = sketched_maps.marked(ahead.size, 6, (column, row) => {
     if row == hatched_row and ahead[column] is :hatched { return :hatched }
     if row <= 2 { :jammed } else { :free }
   })

@@ -1,5 +1,5 @@
 import ./clock { hour, minute }
-import ./nights
+import ./testing/random_nights
 
 test "the kind goes by how many days were watched, and how many of them jammed" {
   (jammed, watched, kind) = each(
@@ -93,10 +93,12 @@ fn check_days(found: Study) -> List<Day> {
   all_days
 }
 
-test "each day is what the ticket's words make it" (seed: u64) { _ = check_days(nights.draw(seed)) }
+test "each day is what the ticket's words make it" (seed: u64) {
+  _ = check_days(random_nights.draw(seed))
+}
 
 test "the drawn nights have days of every sort, blockages and wider gaps" {
-  drawn = List.filled_by(30, seed => nights.draw(u64(seed)))
+  drawn = List.filled_by(30, seed => random_nights.draw(u64(seed)))
   all_days = drawn.flat_map(check_days)
   expect all_days.count(each => each is :jammed(_)) >= 30
   expect all_days.count(each => each is :clear) >= 30

@@ -1,5 +1,5 @@
-import ./helpers { sensor }
 import ./sensors { Reading, Sensor }
+import ./testing/screened_sensors { sensor }
 
 // An hour of 4 km.
 const area = Grid { start: 0, origin: 0, columns: 120, rows: 40 }

@@ -1,4 +1,5 @@
-import ./helpers { only_jam, sensor, sketch }
+import ./testing/screened_sensors { sensor }
+import ./testing/sketched_maps { only_jam, sketch }
 
 const free_speed = 80 * kmh
 
@@ -29,9 +30,9 @@ test "the worst crossing is that of the car that meets the longest queue" {
 }
 
 // Follows a car that moves a little every millisecond.
-fn check_journey(patch: helpers.Patch) {
+fn check_journey(patch: sketched_maps.Patch) {
   var meters = 0.0, ms = 0
-  for point in whole_road(helpers.field_of(patch), free_speed, 0).points {
+  for point in whole_road(sketched_maps.field_of(patch), free_speed, 0).points {
     while ms < point.ms and meters < 600.0 {
       row = (meters / 100.0).floor().to_int() else panic("it's finite")
       speed = F64(patch[ms / 30_000][row].speed_kmh else 80) / 3600.0
@@ -47,12 +48,12 @@ fn check_journey(patch: helpers.Patch) {
   }
 }
 
-test "a journey matches a car that moves a little every millisecond" (patch: helpers.Patch) {
+test "a journey matches a car that moves a little every millisecond" (patch: sketched_maps.Patch) {
   check_journey(patch)
 }
 
 test "a journey stays true where each fast cell multiplies a small error" {
-  var patch: helpers.Patch = [[:jammed; 6]; 6]
+  var patch: sketched_maps.Patch = [[:jammed; 6]; 6]
   patch[0][0] = :heavy
   for (column, row) in [(0, 1), (2, 4), (3, 5)] { patch[column][row] = :free }
   check_journey(patch)

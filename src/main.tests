@@ -2,9 +2,9 @@
 import csv
 import server/scenarios { CommandResult, read_file, read_file_bytes, run_command, write_file }
 import ./grid { Cell }
-import ./picture/viewer
-import ./roads { Station }
-import ./weeks
+import ./testing/random_roads { Station }
+import ./testing/sketched_weeks
+import ./testing/svg_reader
 
 const quiet_road = """
   sensor,km,time,speed,count
@@ -139,8 +139,9 @@ fn csv_of(stations: [Station], direction: Direction) -> Text {
 // Works out the hatching from the outages that were planted, and not from the readings.
 fn cells_beyond(reach: Int, stations: [Station]) -> Set<Cell> {
   var cells = Set<Cell>()
-  for column in 0..2 * roads.minutes {
-    recent = [column / 2 - 1, column / 2, column / 2 + 1].filter(at => 0 <= at < roads.minutes)
+  for column in 0..2 * random_roads.minutes {
+    recent =
+      [column / 2 - 1, column / 2, column / 2 + 1].filter(at => 0 <= at < random_roads.minutes)
     working = stations.filter(station => recent.any(minute => not station.is_out(minute)))
     for row in 0..=stations[stations.size - 1].position / 100 {
       if working.all(station => (station.position - (100 * row + 50)).abs() > reach) {
@@ -154,7 +155,7 @@ fn cells_beyond(reach: Int, stations: [Station]) -> Set<Cell> {
 
 test "--reach decides what's hatched, in either direction" (seed: u64, direction: Direction)
     with scenarios {
-  stations = roads.draw(seed)
+  stations = random_roads.draw(seed)
   with_tool(() => {
     write_file("road.csv", csv_of(stations, direction))
     for (option, reach) in [
@@ -164,7 +165,7 @@ test "--reach decides what's hatched, in either direction" (seed: u64, direction
       (" --reach 1500", 1500),
     ] {
       picture = run_command("draw road.csv --direction {direction.name}{option}").stdout
-      expect viewer.hatching_in(picture).cells == cells_beyond(reach, stations)
+      expect svg_reader.hatching_in(picture).cells == cells_beyond(reach, stations)
       expect picture.contains("No working sensor in {reach} m")
     }
   })
@@ -279,13 +280,13 @@ test "the posts run one way, and take in every sensor" (direction: Direction) wi
       quiet_road.replace("A,1,", "A,{road.post(low)},").replace("B,2,", "B,{road.post(high)},"),
     )
     picture = run_command("draw road.csv --direction {direction.name}").stdout
-    [start, end] = viewer.between(picture, "y='76'>", ",")
+    [start, end] = svg_reader.between(picture, "y='76'>", ",")
         .words()
         .filter_map(word => road.parse_post(word, direction))
       else panic("the heading has two posts")
     expect [low, high].all(post => start <= post * direction.sign <= end)
 
-    axis = viewer.between(picture, "id='posts'", "</g>")
+    axis = svg_reader.between(picture, "id='posts'", "</g>")
       .split_in(ascii_set("<>"))
       .filter_map(label => road.parse_post(label, direction))
     expect axis.size >= 2 and axis.is_sorted()
@@ -461,7 +462,7 @@ test "a busy road that's closed for 10 minutes isn't drawn as free" with scenari
     expect map.contains(">1 blockage, so delay may be missing<")
 
     // These are B to C from 07:08 to 07:15, and C to D from 07:06 to 07:14.
-    expect viewer.between(map, "class='blocked' d='", "'")
+    expect svg_reader.between(map, "class='blocked' d='", "'")
       == "M616 673.23L980 673.23L980 502.46L616 502.46z"
         + "M512 502.46L928 502.46L928 303.23L512 303.23z"
     expect legend is some(keys)
@@ -536,8 +537,10 @@ test "a daily queue is ranked above a crash" with scenarios {
        Worst day: 2027-01-06, 75 vehicle-hours
 
     """
-  expect bottlenecks_of(weeks.readings(weeks.queue_and_crash), interchange: "望海桥,2.9")
-    == CommandResult { stdout: expected }
+  expect bottlenecks_of(
+    sketched_weeks.readings(sketched_weeks.queue_and_crash),
+    interchange: "望海桥,2.9",
+  ) == CommandResult { stdout: expected }
 }
 
 test "an outage widens a gap or hides a cause, and its days aren't watched" with scenarios {
@@ -562,8 +565,10 @@ test "an outage widens a gap or hides a cause, and its days aren't watched" with
     Cause not seen: 36 vehicle-hours, 33% of the delay, in 1 jam
 
     """
-  expect bottlenecks_of(weeks.readings(weeks.outages), interchange: `"Jinhe, north",2`)
-    == CommandResult { stdout: expected }
+  expect bottlenecks_of(
+    sketched_weeks.readings(sketched_weeks.outages),
+    interchange: `"Jinhe, north",2`,
+  ) == CommandResult { stdout: expected }
 }
 
 test "places that tie are ranked as traffic passes them" with scenarios {
@@ -586,7 +591,7 @@ test "places that tie are ranked as traffic passes them" with scenarios {
        Worst day: 2027-01-04, 4.8 vehicle-hours
 
     """
-  expect bottlenecks_of(weeks.readings(weeks.twins), " --direction decreasing")
+  expect bottlenecks_of(sketched_weeks.readings(sketched_weeks.twins), " --direction decreasing")
     == CommandResult { stdout: expected }
 }
 
@@ -604,8 +609,9 @@ test "a wave counts at its place, and a jam on the date when it began" with scen
        Worst day: 2027-01-04, 43 vehicle-hours
 
     """
-  expect bottlenecks_of(weeks.readings(weeks.wave_and_midnight, 1, (23 * 60 + 30) * 60))
-    == CommandResult { stdout: expected }
+  expect bottlenecks_of(
+    sketched_weeks.readings(sketched_weeks.wave_and_midnight, 1, (23 * 60 + 30) * 60)
+  ) == CommandResult { stdout: expected }
 }
 
 test "a day isn't watched if its road was blocked, or the map ends too soon" with scenarios {
@@ -625,7 +631,7 @@ test "a day isn't watched if its road was blocked, or the map ends too soon" wit
        Worst day: 2027-01-04, 7.0 vehicle-hours
 
     """
-  expect bottlenecks_of(weeks.readings(weeks.closure), " --to 2027-01-08T07:10")
+  expect bottlenecks_of(sketched_weeks.readings(sketched_weeks.closure), " --to 2027-01-08T07:10")
     == CommandResult { stdout: expected }
 }
 
@@ -665,18 +671,25 @@ test "the spreadsheet leaves unwatched days empty, and ends with the causes not 
     ,Cause not seen,,,,1,35.9,,,,35.9,,
 
     """
-  expect bottlenecks_of(weeks.readings(weeks.outages), " --format csv", `"Jinhe, north",2`)
-    == CommandResult { stdout: expected }
+  expect bottlenecks_of(
+    sketched_weeks.readings(sketched_weeks.outages),
+    " --format csv",
+    `"Jinhe, north",2`,
+  ) == CommandResult { stdout: expected }
 }
 
 test "a quiet road's spreadsheet has only its header" with scenarios {
-  expect bottlenecks_of(weeks.readings(weeks.quiet), " --format csv")
+  expect bottlenecks_of(sketched_weeks.readings(sketched_weeks.quiet), " --format csv")
     == CommandResult { stdout: "{csv_header},2027-01-04,2027-01-05\n" }
 }
 
 test "a name is written as it is, unless a spreadsheet would run it" with scenarios {
   name = each("望海桥", "G4 (north)", "=1+1")
-  row = bottlenecks_of(weeks.readings(weeks.closure), " --format csv", "{name},1").stdout.lines()[1]
+  row = bottlenecks_of(
+    sketched_weeks.readings(sketched_weeks.closure),
+    " --format csv",
+    "{name},1",
+  ).stdout.lines()[1]
   rest = "B,C,one-off,1,7.0,7.0,,0.0,0.0,0.0"
   if name == "=1+1" {
     // The writer may quote every cell in such a row.
@@ -709,7 +722,7 @@ test "the spreadsheet's warnings go to standard error, even if it's saved" with 
 
 test "only bottlenecks takes a format, and only one that it knows" with scenarios {
   with_tool(() => {
-    write_file("r.csv", weeks.readings(weeks.quiet))
+    write_file("r.csv", sketched_weeks.readings(sketched_weeks.quiet))
     expect run_command("bottlenecks r.csv --format text") == run_command("bottlenecks r.csv")
     outcome = run_command(
       each(
@@ -723,7 +736,8 @@ test "only bottlenecks takes a format, and only one that it knows" with scenario
 }
 
 test "the calendar is printed with its title" with scenarios {
-  outcome = bottlenecks_of(weeks.readings(weeks.closure), " --format svg --title Q&A")
+  outcome =
+    bottlenecks_of(sketched_weeks.readings(sketched_weeks.closure), " --format svg --title Q&A")
   expect outcome.exit_code == 0 and outcome.stderr == "" and outcome.stdout.starts_with("<svg ")
   expect outcome.stdout.contains(">Q&amp;A</text>") and outcome.stdout.contains(">one-off</text>")
 }
@@ -931,7 +945,7 @@ test "--near changes a name in every output, and nothing else" with scenarios {
 test "a place has the name that's near its own jam, and not that of a worse one from a wider gap"
     with scenarios {
   with_tool(() => {
-    write_file("r.csv", weeks.readings(weeks.outages))
+    write_file("r.csv", sketched_weeks.readings(sketched_weeks.outages))
     write_file("names.csv", "name,km\nBehind,1.5\nAhead,3\n")
     arguments = "r.csv --interchanges names.csv --near 400"
     expect run_command("report {arguments}").stdout.contains("1. Ahead: 43 vehicle-hours")

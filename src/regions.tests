@@ -1,4 +1,5 @@
-import ./helpers { sketch, usual }
+import ./testing/default_thresholds { usual }
+import ./testing/sketched_maps { sketch }
 import ./traffic { Traffic }
 
 test "regions join along sides, and not at corners or across hatching" {
@@ -43,7 +44,7 @@ fn flooded(slow: [Cell], seed: Cell) -> List<Cell> {
   }
 }
 
-test "regions match a plain flood fill" (patch: helpers.Patch) {
+test "regions match a plain flood fill" (patch: sketched_maps.Patch) {
   var slow = List<Cell>(), expected = List<List<Cell>>()
   for column, marks in patch {
     for row, mark in marks {
@@ -52,7 +53,7 @@ test "regions match a plain flood fill" (patch: helpers.Patch) {
   }
 
   for seed in slow { expected.push_unique(flooded(slow, seed)) }
-  expect slow_regions(helpers.field_of(patch), usual).map(region => region.cells) == expected
+  expect slow_regions(sketched_maps.field_of(patch), usual).map(region => region.cells) == expected
 }
 
 test "a cell's delay is its vehicles times the time that each loses" (

@@ -1,9 +1,10 @@
-import ./closures
+import ./testing/plain_blockages
+import ./testing/random_closures
 
 test "the report lists just the blockages that a plain search finds" (seed: u64) {
-  readings = closures.draw(seed)
-  found = closures.study_of(readings, seed)
-  blockages = closures.blockages_in(readings, found.field.grid).map(
+  readings = random_closures.draw(seed)
+  found = random_closures.study_of(readings, seed)
+  blockages = plain_blockages.blockages_in(readings, found.field.grid).map(
     group => (
       group.map(closure => closure.start).sorted()[0],
       group.map(closure => closure.sensors.0).sorted()[0],
@@ -29,8 +30,8 @@ test "the report lists just the blockages that a plain search finds" (seed: u64)
 
 test "the drawn roads have blockages of every shape, and some have none" {
   found = List.filled_by(100, seed => {
-    readings = closures.draw(u64(seed))
-    closures.blockages_in(readings, closures.study_of(readings, u64(seed)).field.grid)
+    readings = random_closures.draw(u64(seed))
+    plain_blockages.blockages_in(readings, random_closures.study_of(readings, u64(seed)).field.grid)
   })
 
   groups = found.flat_map(blockages => blockages)

@@ -1,9 +1,9 @@
 import random
-import ./sample
-import ./helpers { usual }
 import ./report
 import ./road { Direction }
-import ./roads
+import ./sample
+import ./testing/default_thresholds { usual }
+import ./testing/random_roads
 
 fn sample_study(readings: Str, names: Str, direction: Direction) -> Study {
   analyze(sensors.parse(readings, direction), interchanges.parse(names, direction), Settings {
@@ -65,7 +65,7 @@ test "a part of the map says so wherever the whole one shows more" (
   skipped: Minutes,
   length: Minutes,
 ) {
-  readings = roads.draw(seed).map(station => station.sensor())
+  readings = random_roads.draw(seed).map(station => station.sensor())
   settings = Settings { thresholds: usual, reach: 600 }
   whole = analyze(readings, [], settings)
   cropped = analyze(readings, [], Settings {
@@ -96,8 +96,8 @@ test "an error code in a count is reported, and gives the map of a lost row" (
   code: Code,
   has_speed: Bool,
 ) {
-  var rng = random.new(seed), stations = roads.draw(seed)
-  (victim, time) = (rng.below(stations.size), 60 * rng.below(roads.minutes))
+  var rng = random.new(seed), stations = random_roads.draw(seed)
+  (victim, time) = (rng.below(stations.size), 60 * rng.below(random_roads.minutes))
   stations[victim].out = (0, 0)  // A code that's part of a fault is reported as that.
 
   var coded = stations.map(station => station.sensor()), lost = copy coded
@@ -118,7 +118,7 @@ test "an error code in a count is reported, and gives the map of a lost row" (
 // 5000, the road from 2000 to 4000 is hatched.
 fn name_of_queue(names: Str, out: (Int, Int) = (0, 0)) -> Text {
   readings = [20, 500, 1000, 3000, 5000].map(
-    position => roads.Station {
+    position => random_roads.Station {
       position,
       outage: :lost,
       out: if position == 3000 { out } else { (0, 0) },
@@ -163,7 +163,7 @@ fn walk_from(post: Int, meters: Int, names: Map<Int, Text>) -> Text? {
 
 test "a jam has the name that a walk from its post finds" (seed: u64) {
   var rng = random.new(seed)
-  stations = roads.draw(seed)
+  stations = random_roads.draw(seed)
   end = stations[stations.size - 1].position
 
   // Multiples of 50 m often tie, fall on a sensor or are exactly at the limit.

@@ -1,5 +1,7 @@
 import random
-import ./helpers { only_jam, sensor, sketch }
+import ./testing/default_thresholds { usual }
+import ./testing/screened_sensors { sensor }
+import ./testing/sketched_maps { only_jam, sketch }
 
 fn tail_in(map: Field) -> Tail { measure(map, only_jam(map)) }
 
@@ -107,8 +109,8 @@ test "a tail's retreat is recovered from unevenly spaced sensors" (seed: u64) {
 
   area = grid.Grid { start: 0, origin: 0, columns: 600, rows: posts[20] / 100 }
   map = field.fill(sensors, area, 1000)
-  retreat = trace(map, helpers.usual.free, regions.ranked_jams(map, helpers.usual)[0]).retreat
-    else panic("the tail moved")
+  retreat =
+    trace(map, usual.free, regions.ranked_jams(map, usual)[0]).retreat else panic("the tail moved")
   expect retreat.kmh().is_near(F64(planted_kmh), 0.1 * F64(planted_kmh))
 }
 
@@ -146,12 +148,12 @@ fn Queue.is_hatched(self, column: Int, row: Int) -> Bool {
 }
 
 fn Queue.tail(self) -> Tail {
-  map = helpers.marked(@rows.size, head_row + 1, (column, row) => {
+  map = sketched_maps.marked(@rows.size, head_row + 1, (column, row) => {
     if @is_hatched(column, row) { return :hatched }
     if row >= @rows[column] { :jammed } else { :free }
   })
 
-  jam = regions.ranked_jams(map, helpers.usual)
+  jam = regions.ranked_jams(map, usual)
       .first_where(each => each.has(Cell { column: 0, row: head_row }))
     else panic("the head is never hatched")
   measure(map, jam)

@@ -1,9 +1,9 @@
 import random
-import ./helpers
 import ./sensors { Sensor }
+import ./testing/screened_sensors
 
 test "a sensor works from a minute before a reading until a minute after it" {
-  sensor = helpers.sensor(0, 20, minute => if 5 <= minute < 15 { none } else { 80 })
+  sensor = screened_sensors.sensor(0, 20, minute => if 5 <= minute < 15 { none } else { 80 })
   expect measured(sensor, each(-60, 359, 840, 1259)) is not none
   expect measured(sensor, each(-61, 360, 839, 1260)) is none
 }

@@ -1,16 +1,17 @@
 import ../grid { Cell }
-import ../helpers { usual }
-import ./viewer { cells_in }
+import ../testing/default_thresholds { usual }
+import ../testing/sketched_maps
+import ../testing/svg_reader { cells_in }
 
-table expected_shade(mark: helpers.Mark) -> Int? {
+table expected_shade(mark: sketched_maps.Mark) -> Int? {
   :jammed  => 2
   :heavy   => 7
   :free    => 15
   :hatched => none
 }
 
-test "each cell is drawn once, in its shade or hatched" (patch: helpers.Patch) {
-  paths = layers(helpers.field_of(patch), usual)
+test "each cell is drawn once, in its shade or hatched" (patch: sketched_maps.Patch) {
+  paths = layers(sketched_maps.field_of(patch), usual)
   var drawn: List<(Cell, Int?)> = cells_in(paths.hatched).map(cell => (cell, none))
   for shade, path in paths.shaded {
     for cell in cells_in(path) { drawn.push((cell, shade)) }

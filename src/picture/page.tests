@@ -1,19 +1,20 @@
-import ../closures
 import ../grid { Cell }
-import ../helpers { usual }
-import ../roads
 import ../sample
 import ../screening
 import ../sensors { Reading, Sensor, Speed }
 import ../study { Settings }
-import ./viewer
+import ../testing/default_thresholds { usual }
+import ../testing/plain_blockages
+import ../testing/random_closures
+import ../testing/random_roads
+import ../testing/svg_reader
 
 // Checks the journeys as they're drawn, and returns how many lines there were.
 fn check_journeys(picture: Str) -> Int {
   paths = picture.cut_text("id='legend'").0.split('<').filter(tag => tag.contains("class='journey"))
   for tag in paths {
     path = tag.split('\'').get(3) else panic("a path has data")
-    points = viewer.points_in(path)
+    points = svg_reader.points_in(path)
     for i in 1..points.size {
       expect plot.left <= points[i - 1].0 <= points[i].0 <= plot.right
       expect plot.bottom >= points[i - 1].1 >= points[i].1 >= plot.top
@@ -25,7 +26,7 @@ fn check_journeys(picture: Str) -> Int {
 
 // Checks the hatching and the marks for causes, by where they are on the page.
 fn check_causes(picture: Str, found: Study) {
-  hatching = viewer.hatching_in(picture)
+  hatching = svg_reader.hatching_in(picture)
   var unknown = Set<Cell>()
   for column, snapshot in found.field.columns {
     for row, traffic in snapshot.rows {
@@ -35,14 +36,14 @@ fn check_causes(picture: Str, found: Study) {
 
   expect hatching.cells == unknown
 
-  drawn = viewer.jams_in(picture)
+  drawn = svg_reader.jams_in(picture)
   expect drawn.map(jam => jam.cause.map(tip => hatching.cell_under(tip)))
     == found.jams.map(jam => jam.cause.site()?.cell)
   for index, jam in drawn {
     tip = jam.cause else continue
     expect jam.surrounds(tip) and not hatching.cells.has(hatching.cell_under(tip))
     if index < listed_jams {
-      expect viewer.badge_in(picture, index + 1) is some((x, y))
+      expect svg_reader.badge_in(picture, index + 1) is some((x, y))
         and x == tip.0
         and y.is_near(tip.1, 28.0)
         and (y + 12.0 <= tip.1 - 14.0 or y - 12.0 >= tip.1)  // The circle clears the triangle.
@@ -118,7 +119,9 @@ fn study_of(readings: [Sensor]) -> Study {
   study.analyze(readings, [], Settings { thresholds: usual, reach: 600 })
 }
 
-fn drawn_study(seed: u64) -> Study { study_of(roads.draw(seed).map(station => station.sensor())) }
+fn drawn_study(seed: u64) -> Study {
+  study_of(random_roads.draw(seed).map(station => station.sensor()))
+}
 
 test "a cause is marked inside its jam, and never on hatching" (seed: u64) {
   found = drawn_study(seed)
@@ -152,7 +155,7 @@ test "hatching and causes keep their places on a map of more than a day" {
 
 test "the speed that a sensor froze at makes no difference to the picture" (seed: u64) {
   pictures = [30, 1400].map(speed => {
-    svg(study_of(roads.draw(seed).map(station => station.sensor(speed))), "")
+    svg(study_of(random_roads.draw(seed).map(station => station.sensor(speed))), "")
   })
 
   expect pictures[0] == pictures[1]
@@ -177,7 +180,7 @@ test "the report and the picture list the jams from the most delay to the least"
       .map(line => Text(line))
     == List.filled_by(6, i => "{i + 1}. Cause not seen: {hours[i]} vehicle-hours")
 
-  ranking = viewer.between(svg(found, ""), "id='ranking'", "id='legend'")
+  ranking = svg_reader.between(svg(found, ""), "id='ranking'", "id='legend'")
   parts = ranking.split_text("class='badge'")
   expect parts.size == 1 + 5 and parts[0].contains("including 1 not listed here")
   for rank in 1..=5 {
@@ -191,7 +194,7 @@ fn long_road(queued: Int) -> Study {
   study_of(
     List.filled_by(
       61,
-      i => roads.Station {
+      i => random_roads.Station {
         position: 500 * i,
         outage: :lost,
         out: (0, 0),
@@ -203,8 +206,8 @@ fn long_road(queued: Int) -> Study {
 
 test "a rank doesn't hide a cause at the top of the map" {
   picture = svg(long_road(59), "")
-  expect viewer.jams_in(picture)[0].cause is some(tip)
-    and viewer.badge_in(picture, 1) is some(badge)
+  expect svg_reader.jams_in(picture)[0].cause is some(tip)
+    and svg_reader.badge_in(picture, 1) is some(badge)
     and (badge.1 - tip.1).abs() > 12.0
 }
 
@@ -233,10 +236,10 @@ test "the report and the picture warn of any sensor in use whose readings are lo
 }
 
 test "just the road between stopped neighbors is marked, under the jams, and counted" (seed: u64) {
-  readings = closures.draw(seed)
-  found = closures.study_of(readings, seed)
+  readings = random_closures.draw(seed)
+  found = random_closures.study_of(readings, seed)
   (picture, map) = (svg(found, ""), plot.Plot { grid: found.field.grid })
-  expected = closures.closures_in(readings, map.grid).map(closure => {
+  expected = plain_blockages.closures_in(readings, map.grid).map(closure => {
     (left, right) = (map.x_at(closure.start), map.x_at(closure.end))
     bottom = map.y_at(readings[closure.sensors.0].position)
     top = map.y_at(readings[closure.sensors.1].position)
@@ -244,20 +247,21 @@ test "just the road between stopped neighbors is marked, under the jams, and cou
     corners
   })
 
-  marks = viewer.blocked_in(picture)
+  marks = svg_reader.blocked_in(picture)
   expect marks.size == expected.size and expected.all(corners => marks.has(corners))
-  expect viewer.between(picture, "url(#unknown)", "id='jams'").contains("class='blocked'")
+  expect svg_reader.between(picture, "url(#unknown)", "id='jams'").contains("class='blocked'")
 
-  count = closures.blockages_in(readings, map.grid).size
+  count = plain_blockages.blockages_in(readings, map.grid).size
   expect picture.contains(">{count.with_noun("blockage", "blockages")}, ") == (count > 0)
 }
 
 test "a journey is dotted just in hatched or blocked cells, and its time says so" (seed: u64) {
-  readings = closures.draw(seed)
-  found = closures.study_of(readings, seed)
+  readings = random_closures.draw(seed)
+  found = random_closures.study_of(readings, seed)
   (picture, area) = (svg(found, ""), found.field.grid)
-  (hatching, blocked) = (viewer.hatching_in(picture), closures.closures_in(readings, area))
-  for journey in viewer.sample_journeys_in(picture) {
+  (hatching, blocked) =
+    (svg_reader.hatching_in(picture), plain_blockages.closures_in(readings, area))
+  for journey in svg_reader.sample_journeys_in(picture) {
     for step in journey.steps {
       // The page is rounded to 0.01 px, which could put a step along a cell's side in either cell.
       (across, up) = (step.end.0 - step.start.0, step.start.1 - step.end.1)

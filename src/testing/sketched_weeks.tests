@@ -1,5 +1,5 @@
 // Roads that were watched for a while on each of several days, from Monday 2027-01-04.
-import ./clock { day, hour, minute }
+import ../clock { day, hour, minute }
 
 // `0` is a reading that counts nothing, and `?` one that's lost.
 table speed_of(symbol: u8) -> Int? {

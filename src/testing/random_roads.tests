@@ -1,6 +1,6 @@
 // Draws short roads that have a queue, wide gaps and broken sensors, so that jams meet hatching.
 import random
-import ./sensors { Reading, Sensor }
+import ../sensors { Reading, Sensor }
 
 pub const minutes = 40
 

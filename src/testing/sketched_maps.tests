@@ -1,28 +1,10 @@
-// Ways for tests to make their inputs.
-import ./clock { minute }
-import ./field { Field, Snapshot, Spot }
-import ./grid { Grid }
-import ./regions { Region, Thresholds }
-import ./traffic { Traffic }
-import ./road { Position }
-import ./screening { Screened }
-import ./sensors { Reading, Sensor, kmh }
-
-// A sensor that reports for `minutes`, from time 0, and counts 50 or 51 vehicles in each.
-// `speed` gives km/h for each minute, or none to lose that reading.
-pub fn sensor(position: Position, minutes: Size, speed: fn(Int) -> Int?) -> Screened {
-  var readings = List<Reading>()
-  for i in 0..minutes {
-    if speed(i) is some(given) {
-      // The extra tenth keeps a steady speed from looking stuck.
-      readings.push(Reading { time: i * minute, speed: given * kmh + i % 2, count: 50 + i % 2 })
-    }
-  }
-
-  screening.screen(Sensor { name: "S{position}", position, readings })
-}
-
-pub const usual = Thresholds { slow: 40 * kmh, free: 80 * kmh }
+// Makes a map of speeds cell by cell, with no readings behind it.
+import ../field { Field, Snapshot, Spot }
+import ../grid { Grid }
+import ../regions { Region }
+import ../sensors { kmh }
+import ../traffic { Traffic }
+import ./default_thresholds { usual }
 
 pub table Mark | symbol: u8 | speed_kmh: Int? {
   jammed       | '#'        | 10

@@ -1,9 +1,9 @@
 // Draws a few nights on a short road, with queues, outages and closures on both sides of midnight.
 import random
-import ./clock { day, minute }
-import ./helpers { usual }
-import ./sensors { Reading, Sensor }
-import ./study { Settings, Study }
+import ../clock { day, minute }
+import ../sensors { Reading, Sensor }
+import ../study { Settings, Study }
+import ./default_thresholds { usual }
 
 const posts = [0, 300, 600, 900]
 const nights = 4
