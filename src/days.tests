@@ -43,7 +43,8 @@ test "the worst day is the earliest that jammed with the most delay" {
   expect History { typical, days: [:unwatched, :clear, :jammed(0)] }.worst_day() == (2, 0)
 }
 
-// Goes by the ticket's words, a second at a time, and by the readings and not the map.
+// Follows README.md's rule for a watched date, a second at a time, and goes by the readings
+// and not the map.
 fn plain_day(found: Study, place: Place, typical: TypicalJam, date: Str, midnight: Int) -> Day {
   begun = place.jams.filter(jam => clock.date(jam.start) == date)
   if begun.size > 0 { return :jammed(begun.sum(jam => jam.delay)) }
@@ -93,7 +94,7 @@ fn check_days(found: Study) -> List<Day> {
   all_days
 }
 
-test "each day is what the ticket's words make it" (seed: u64) {
+test "each day is what a plain search of the readings makes it" (seed: u64) {
   _ = check_days(random_nights.draw(seed))
 }
 

@@ -39,23 +39,25 @@ test "a sensor that's frozen at a crawl leaves no trace" {
   expect fill([first, frozen, last], area, 1000) == fill([first, last], area, 1000)
 }
 
-type Post = Int where 0 <= it <= 80  // in units of 50 m, so that distances often equal the reach
+type Steps = Int where 0 <= it <= 80  // of 50 m each, so that distances often equal the reach
 type Minute = Int where 2 <= it <= 12
-data Outage { post: Post, start: Minute, end: Minute, speed: u8 } where speed < 250
 
-test "just the cells that are too far from a working sensor are hatched" (outages: List<Outage>) {
-  sensors = outages.map(outage => sensor(50 * outage.post, 14, minute => {
-    if outage.start <= minute < outage.end { none } else { Int(outage.speed) }
+// A sensor that loses its rows during the minutes `start..end`.
+data LossySensor { steps: Steps, start: Minute, end: Minute, speed: u8 } where speed < 250
+
+test "just the cells that are too far from a working sensor are hatched" (road: List<LossySensor>) {
+  sensors = road.map(lossy => sensor(50 * lossy.steps, 14, minute => {
+    if lossy.start <= minute < lossy.end { none } else { Int(lossy.speed) }
   }))
 
   field = fill(sensors, Grid { ..area, columns: 24 }, 600)
   for column in 0..24 {
     time = 30 * column + 15
-    working = outages.filter(outage => not (60 * outage.start + 60 <= time < 60 * outage.end - 60))
+    working = road.filter(lossy => not (60 * lossy.start + 60 <= time < 60 * lossy.end - 60))
     expect field.columns[column].working.map(spot => spot.position)
-      == working.map(outage => Position(50 * outage.post)).sorted()
+      == working.map(lossy => Position(50 * lossy.steps)).sorted()
     for row in 0..40 {
-      is_near = working.any(outage => (50 * outage.post - (100 * row + 50)).abs() <= 600)
+      is_near = working.any(lossy => (50 * lossy.steps - (100 * row + 50)).abs() <= 600)
       expect (field.at(Cell { column, row }) is not none) == is_near
     }
   }

@@ -36,11 +36,11 @@ test "a place is named for its own worst jam, or the first of those that tie" {
 }
 
 // With so few posts and delays, gaps often nest and places often tie.
-type Post = Int where -2 <= it <= 2
+type GapStart = Int where -2 <= it <= 2
 type Few = Int where 0 <= it <= 3
-data Drawn { upstream: Post, skipped: Few, delay: Few, is_seen: Bool }
+data Drawn { upstream: GapStart, skipped: Few, delay: Few, is_seen: Bool }
 
-test "the places are those that the ticket's words give" (drawn: List<Drawn>) {
+test "the places are those that a plain search of the gaps finds" (drawn: List<Drawn>) {
   jams = List.filled_by(drawn.size, i => {
     jam = jam_at(i, drawn[i].upstream, drawn[i].upstream + 1 + drawn[i].skipped, drawn[i].delay)
     if drawn[i].is_seen { jam } else { Episode { ..jam, site: none } }

@@ -114,16 +114,17 @@ test "a tail's retreat is recovered from unevenly spaced sensors" (seed: u64) {
   expect retreat.kmh().is_near(F64(planted_kmh), 0.1 * F64(planted_kmh))
 }
 
-data Outage { columns: (Int, Int), rows: (Int, Int) }
+// The cells that an outage hatches. Each range leaves out its end.
+data HatchedArea { columns: (Int, Int), rows: (Int, Int) }
 
 // A queue whose head stands in the top row. Its tail is planted at `rows`, one for each column.
-data Queue { rows: List<Int>, outages: List<Outage> }
+data PlantedQueue { rows: List<Int>, outages: List<HatchedArea> }
 
 const head_row = 40
 const last_column = 59
 
 // The tail runs upstream and then back, or else stays where it is. Outages come and go anywhere.
-fn drawn_queue(seed: u64) -> Queue {
+fn drawn_queue(seed: u64) -> PlantedQueue {
   var rng = random.new(seed)
   (turn, pace) = (20 + rng.below(20), rng.below(3))
   var rows: List<Int> = [head_row - rng.below(20)]
@@ -134,20 +135,23 @@ fn drawn_queue(seed: u64) -> Queue {
 
   outages = List.filled_by(rng.below(4), _ => {
     (column, row) = (rng.below(last_column + 10) - 10, rng.below(head_row))
-    Outage { columns: (column, column + 1 + rng.below(20)), rows: (row - rng.below(30), row + 1) }
+    HatchedArea {
+      columns: (column, column + 1 + rng.below(20)),
+      rows: (row - rng.below(30), row + 1),
+    }
   })
 
-  Queue { rows, outages }
+  PlantedQueue { rows, outages }
 }
 
-fn Queue.is_hatched(self, column: Int, row: Int) -> Bool {
+fn PlantedQueue.is_hatched(self, column: Int, row: Int) -> Bool {
   row >= 0
     and @outages.any(
       out => out.columns.0 <= column < out.columns.1 and out.rows.0 <= row < out.rows.1
     )
 }
 
-fn Queue.tail(self) -> Tail {
+fn PlantedQueue.tail(self) -> Tail {
   map = sketched_maps.marked(@rows.size, head_row + 1, (column, row) => {
     if @is_hatched(column, row) { return :hatched }
     if row >= @rows[column] { :jammed } else { :free }
@@ -167,7 +171,7 @@ test "hatching never gives a tail more travel than was planted" (seed: u64) {
 }
 
 // Adds up the steps of `path` that no outage comes near.
-fn Queue.plain_leg(self, path: [Cell], sign: Int) -> Leg? {
+fn PlantedQueue.plain_leg(self, path: [Cell], sign: Int) -> Leg? {
   var rows = 0, steps = 0
   for i in 1..path.size {
     (before, after) = (path[i - 1], path[i])

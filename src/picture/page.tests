@@ -64,11 +64,11 @@ test "the sample's picture has its jams, their causes and journeys that go forwa
   expect ranking?.count("Bottleneck near") == 4
 }
 
-type Post = Int where -40 <= it <= 40
+type Slot = Int where -40 <= it <= 40  // Slots for sensors are 70 m apart.
 type Length = Int where 1 <= it <= 15
 
 // A run of readings that are alike, but not so alike that they're stuck.
-data Spell { length: Length, speed: Speed?, count: u8, is_lost: Bool }
+data SteadyRun { length: Length, speed: Speed?, count: u8, is_lost: Bool }
 
 table Period | seconds: Int {
   second     | 1
@@ -77,24 +77,24 @@ table Period | seconds: Int {
   long       | 300
 }
 
-fn sensor_with(post: Post, period: Period, spells: [Spell]) -> Sensor {
+fn sensor_with(slot: Slot, period: Period, runs: [SteadyRun]) -> Sensor {
   var readings = List<Reading>(), time = 0
-  for spell in spells {
-    for i in 0..spell.length {
-      if not spell.is_lost {
-        readings.push(Reading { time, speed: spell.speed, count: Int(spell.count) + i % 2 })
+  for run in runs {
+    for i in 0..run.length {
+      if not run.is_lost {
+        readings.push(Reading { time, speed: run.speed, count: Int(run.count) + i % 2 })
       }
 
       time += period.seconds
     }
   }
 
-  Sensor { name: "S{post}", position: 70 * post, readings }
+  Sensor { name: "S{slot}", position: 70 * slot, readings }
 }
 
-test "any readings can be drawn and reported" (road: Map<Post, (Period, [Spell; 4])>) {
+test "any readings can be drawn and reported" (road: Map<Slot, (Period, [SteadyRun; 4])>) {
   readings = road
-    .map((post, history) => sensor_with(post, history.0, history.1))
+    .map((slot, history) => sensor_with(slot, history.0, history.1))
     .sorted_by(sensor => sensor.position)
   found = study.analyze(readings, [], Settings { thresholds: usual, reach: 500 }) catch e {
     usable = readings.map(screening.screen).filter(sensor => sensor.interval is not none)
