@@ -182,7 +182,7 @@ fn run(command: Command) {
   }
 }
 
-fn main() -> u8 {
+pub fn main() -> u8 {
   command = cli.read<Command>("jams") catch e { return cli.report(e) }
   run(command) catch failure {
     return io.report(failure.exit_code, "jams: {system.unquoted_line(failure.message)}")

@@ -3,7 +3,7 @@ import ../sensors
 import ../study { Settings }
 import ../testing/default_thresholds { usual }
 import ../testing/random_nights
-import ../testing/sketched_weeks
+import ../testing/sketched_weeks { from_monday }
 import ../testing/svg_reader { between }
 
 fn calendar_of(readings: Str, names: [Interchange] = []) -> Text {
@@ -48,7 +48,7 @@ fn days_in(picture: Str) -> List<Text> {
 
 test "each row has its place's labels and days, and the rest of the delay is below" {
   names = [Interchange { name: "<Jinhe>", position: 2000 }]
-  picture = calendar_of(sketched_weeks.readings(sketched_weeks.outages), names)
+  picture = calendar_of(from_monday(sketched_weeks.outages), names)
   expect rows_in(picture).map(row => words_in(row)) == [
     ["1", "&lt;Jinhe&gt;", "71 vehicle-hours", "C to D", "recurring"],
     ["2", "K2+550", "1.7 vehicle-hours", "D to E", "one-off"],
@@ -104,17 +104,13 @@ test "only ten places have rows, and the delay of the others is given" {
     2 * count + 2,
     i => "S{i},{(0.8 * F64(i)).to_fixed(1)} {if i % 2 == 1 and i < 2 * count { "..###.." } else { "......." }}",
   )
-  picture = calendar_of(sketched_weeks.readings(road.join("\n")))
+  picture = calendar_of(from_monday(road.join("\n")))
   expect days_in(picture) == List.filled(min(count, 10), Text("8"))
   expect words_in(between(picture, "id='rest'", "</g>")) == expected
 }
 
 test "the calendar has the map's warnings" {
-  heading = between(
-    calendar_of(sketched_weeks.readings(sketched_weeks.closure, 15)),
-    "id='heading'",
-    "</g>",
-  )
+  heading = between(calendar_of(from_monday(sketched_weeks.closure, 15)), "id='heading'", "</g>")
   expect words_in(heading).has(
     "Readings over 10 minutes long can hide delay and show false bottlenecks. "
       + "1 blockage, so delay may be missing."

@@ -1,36 +1,16 @@
 // Roads that were watched for a while on each of several days, from Monday 2027-01-04.
-import ../clock { day, hour, minute }
+import ./sketched_readings { readings_csv }
 
-// `0` is a reading that counts nothing, and `?` one that's lost.
-table speed_of(symbol: u8) -> Int? {
-  '.'  => 85
-  '~'  => 25
-  '#'  => 20
-  '%'  => 18
-  '@'  => 12
-  '!'  => 10
-  else => none
-}
-
-// Each sensor has its name and post, and then a word for each day, with a symbol for each reading.
-// The readings are `minutes` long, and the first is at `start` each day.
-pub fn readings(sensors: Str, minutes: Int = 5, start: Int = 7 * hour) -> Text {
-  monday = clock.parse("2027-01-04 00:00") else panic("that's a time")
-  var text = "sensor,km,time,speed,count\n"
-  for line in sensors.lines() {
-    words = line.words().list()
-    for date, word in words[1..] {
-      for i, symbol in word.bytes {
-        time = clock.date_and_time(monday + date * day + start + i * minutes * minute)
-        if symbol == '0' { text.add("{words[0]},{time},,0\n") }
-        speed = speed_of(symbol) else continue
-        per_minute = if symbol == '.' { 60 } else { 50 }
-        text.add("{words[0]},{time},{speed + i % 3},{minutes * per_minute + i % 4}\n")
-      }
-    }
-  }
-
-  text
+// The readings of a sketch that has these roads' dates and traffic.
+pub fn from_monday(sketch: Str, minutes: Int = 5, start: Str = "07:00") -> Text {
+  readings_csv(
+    sketch,
+    "2027-01-04 {start}",
+    minutes,
+    free_kmh: 85,
+    vehicles: 60,
+    queued_vehicles: 50,
+  )
 }
 
 pub const queue_and_crash = """

@@ -1,0 +1,62 @@
+// Writes a file of readings from a sketch. Each line has a sensor's name and post, and then a word
+// for each day, with a symbol for each step of time:
+//
+//   .  free traffic       ~ # % @ !  a queue, at 25, 20, 18, 12 or 10 km/h
+//   ?  a lost row         0          a row that counts nothing
+import ../clock { day, minute }
+
+pub const header: Text = "sensor,km,time,speed,count\n"
+
+table queue_kmh(symbol: u8) -> Int? {
+  '~'  => 25
+  '#'  => 20
+  '%'  => 18
+  '@'  => 12
+  '!'  => 10
+  else => none
+}
+
+// The first word begins at `start`, and a step is `minutes` long. A sensor counts `vehicles` a
+// minute, or `queued_vehicles` in a queue if that's given.
+pub fn readings_csv(
+  sketch: Str,
+  start: Str = "2027-01-08 07:00",
+  minutes: Int = 1,
+  free_kmh: Int = 80,
+  vehicles: Int = 40,
+  queued_vehicles: Int? = none,
+) -> Text {
+  first_time = clock.parse(start) else panic("that's not a time")
+  var text = header
+  for line in sketch.lines() {
+    words = line.words().list()
+    for date, word in words[1..] {
+      for step, symbol in word.bytes {
+        if symbol == '?' { continue }
+
+        // The numbers waver a little, so that a healthy sensor doesn't look stuck.
+        speed = (queue_kmh(symbol) else free_kmh) + step % 3
+        per_minute = if queue_kmh(symbol) is none {
+          vehicles
+        } else {
+          queued_vehicles else vehicles
+        }
+
+        count = minutes * per_minute + step % 4
+        time = clock.date_and_time(first_time + date * day + step * minutes * minute)
+        text.add("{words[0]},{time},{sent(symbol, speed, count)}\n")
+      }
+    }
+  }
+
+  text
+}
+
+// The speed and the count that a sensor sends, given the true ones.
+fn sent(symbol: u8, speed: Int, count: Int) -> Text {
+  match symbol {
+    '0' => ",0"
+    '.' | '~' | '#' | '%' | '@' | '!' => "{speed},{count}"
+    else => panic("that's not a symbol")
+  }
+}
