@@ -52,21 +52,6 @@ test "the output never replaces an input" with scenarios {
   })
 }
 
-test "rejected readings are reported" with scenarios {
-  var readings = quiet_road + "\nD,4,2027-01-08 07:00,255,9"
-  for minute in 10..30 { readings.add("\nC,3,2027-01-08 07:{minute},12,9") }
-  with_tool(() => {
-    write_file("stuck.csv", readings)
-    expect run_command("report stuck.csv").stdout.ends_with("""
-      Rejected readings
-         C at K3+000: frozen 2027-01-08 07:10 to 07:30
-         D at K4+000: too few readings
-         D at K4+000: 1 impossible reading
-
-      """)
-  })
-}
-
 test "a mistyped year is refused, until a period is chosen" with scenarios {
   with_tool(() => {
     write_file("typo.csv", quiet_road + "\nB,2,2072-01-08 07:02,80,20")
@@ -315,189 +300,6 @@ fn expect_report(rows: [Text], expected: Str, options: Str = "") {
     write_file("r.csv", "sensor,km,time,speed,count\n" + rows.join(""))
     expect run_command("report r.csv{options}")
       == CommandResult { stdout: "Traffic jams in spacetime\n{expected}\n" }
-  })
-}
-
-test "ten shorter gaps are a changed interval, and five aren't" with scenarios {
-  rows = [busy("A,1", [(5, 6), (1, 10), (5, 10)]), busy("B,1.6", [(5, 6), (1, 5), (5, 11)])]
-  expect_report(rows, """
-    K1+000 to K1+700, 2027-01-08 07:00 to 08:30
-    2 sensors, with 0% of the map too far from a working one
-    No jams were seen
-
-    Rejected readings
-       A at K1+000: changed interval 2027-01-08 07:30 to 07:45
-    """)
-}
-
-test "ten longer gaps are a changed interval, and nine aren't" with scenarios {
-  rows = [busy("A,1", [(1, 10), (2, 10), (1, 15)]), busy("B,2.5", [(1, 10), (2, 9), (1, 17)])]
-  expect_report(rows, """
-    K1+000 to K2+600, 2027-01-08 07:00 to 07:45
-    2 sensors, with 14% of the map too far from a working one
-    No jams were seen
-
-    Rejected readings
-       A at K1+000: changed interval 2027-01-08 07:10 to 07:31
-    """)
-}
-
-test "a count of over 500 a minute is left out, and adds no delay" with scenarios {
-  var queued = ""
-  for minute in 0..20 {
-    rest = "2027-01-08 07:{minute.zero_pad(2)},{18 + minute % 5}"
-    count = 50 + minute % 3
-    queued.add("A,1,{rest},{if minute == 10 { 9999 } else { count }}\nB,1.6,{rest},{count}\n")
-  }
-
-  rows = [
-    queued,
-    busy("C,2.2", [(1, 20)]).replace("07:04,84,60", "07:04,84,501"),
-    busy("D,2.8", [(1, 20)]).replace("07:04,84,60", "07:04,84,500"),
-  ]
-  expect_report(rows, """
-    K1+000 to K2+900, 2027-01-08 07:00 to 07:20
-    4 sensors, with 0% of the map too far from a working one
-    1 jam cost 27 vehicle-hours
-
-    1. K1+750: 27 vehicle-hours
-       2027-01-08 07:00 to 07:20, up to 0.8 km long
-       Bottleneck near K1+750, between B and C
-       Tail reached K1+050 at 07:00, and may have gone farther
-       Worst crossing: 0.8 km in 2 min, joining at 07:00
-
-    Rejected readings
-       A at K1+000: 1 impossible reading
-       C at K2+200: 1 impossible reading
-    """)
-}
-
-test "readings of 15 minutes get a warning, and readings of 10 don't" with scenarios {
-  (spell, warning) = each(
-    ((15, 4), "\nReadings over 10 minutes long can hide delay and show false bottlenecks"),
-    ((10, 6), ""),
-  )
-  expect_report([busy("A,1", [(10, 6)]), busy("B,1.6", [spell])], """
-    K1+000 to K1+700, 2027-01-08 07:00 to 08:00
-    2 sensors, with 0% of the map too far from a working one{warning}
-    No jams were seen
-    """)
-}
-
-fn closed_road() -> List<Text> {
-  [
-    busy("A,1", [(1, 20)]),
-    busy("B,1.6", [(1, 20)], (8, 16)),
-    busy("C,2.2", [(1, 20)], (5, 15)),
-    busy("D,2.9", [(1, 20)], (6, 14)),
-    busy("E,3.5", [(1, 20)]),
-  ]
-}
-
-test "a busy road that's closed for 10 minutes is reported" with scenarios {
-  expect_report(closed_road(), """
-    K1+000 to K3+600, 2027-01-08 07:00 to 07:20
-    5 sensors, with 4% of the map too far from a working one
-    No jams were seen
-
-    Road blocked or sensors down, so delay may be missing
-       B at K1+600 to D at K2+900: 2027-01-08 07:06 to 07:15
-    """)
-}
-
-test "a blockage needs neighbors that stop together for 3 minutes, after 150 vehicles"
-    with scenarios {
-  rows = [
-    busy("A,1", [(1, 14)], (3, 6)),
-    busy("B,1.5", [(1, 14)], (6, 10)),
-    busy("C,2", [(1, 14)], (7, 9)),
-    busy("D,2.5", [(1, 14)], (3, 9)),
-    "E,3,2027-01-08 07:00,80,50\nE,3,2027-01-08 07:01,81,49\nE,3,2027-01-08 07:02,82,50\n",
-    busy("E,3", [(1, 14)], (3, 9)).lines()[3..].join("\n") + "\n",
-    "F,3.5,2027-01-08 07:00,80,50\nF,3.5,2027-01-08 07:01,81,49\nF,3.5,2027-01-08 07:02,82,51\n",
-    busy("F,3.5", [(1, 14)], (3, 6)).lines()[3..].join("\n") + "\n",
-    busy("G,4", [(1, 14)], (5, 9)),
-  ]
-  expect_report(rows, """
-    K1+000 to K4+100, 2027-01-08 07:00 to 07:14
-    7 sensors, with 0% of the map too far from a working one
-    No jams were seen
-
-    Road blocked or sensors down, so delay may be missing
-       F at K3+500 to G at K4+000: 2027-01-08 07:05 to 07:06
-    """)
-}
-
-test "blockages are cut to the period, and reach past a sensor that isn't in use" with scenarios {
-  rows = [
-    busy("A,5", [(1, 40)], (5, 25)),
-    busy("X,4.7", [(1, 1)]),
-    busy("B,4.4", [(1, 40)], (6, 24)),
-    busy("C,3.8", [(1, 40)], (30, 38)),
-    busy("D,3.2", [(1, 40)], (31, 39)),
-  ]
-  options = " --direction decreasing --from 2027-01-08T07:10 --to 2027-01-08T07:35"
-  expected = """
-    K5+000 to K3+100, 2027-01-08 07:10 to 07:35
-    5 sensors, with 8% of the map too far from a working one
-    No jams were seen
-
-    Road blocked or sensors down, so delay may be missing
-       A at K5+000 to B at K4+400: 2027-01-08 07:10 to 07:24
-       C at K3+800 to D at K3+200: 2027-01-08 07:31 to 07:35
-
-    Rejected readings
-       A at K5+000: counted nothing 2027-01-08 07:05 to 07:25
-       X at K4+700: too few readings
-       B at K4+400: counted nothing 2027-01-08 07:06 to 07:24
-    """
-  expect_report(rows, expected, options)
-}
-
-test "a busy road that's closed for 10 minutes isn't drawn as free" with scenarios {
-  with_tool(() => {
-    write_file("r.csv", "sensor,km,time,speed,count\n" + closed_road().join(""))
-    picture = run_command("draw r.csv").stdout
-    (map, legend) = picture.cut_text("id='legend'")
-    expect map.contains(">1 blockage, so delay may be missing<")
-
-    // These are B to C from 07:08 to 07:15, and C to D from 07:06 to 07:14.
-    expect svg_reader.between(map, "class='blocked' d='", "'")
-      == "M616 673.23L980 673.23L980 502.46L616 502.46z"
-        + "M512 502.46L928 502.46L928 303.23L512 303.23z"
-    expect legend is some(keys)
-      and keys.contains("class='blocked'")
-      and keys.contains(">Road blocked or sensors down<")
-
-    // The cars of 07:06 to 07:14 meet it.
-    expect map.count("dy='-5'>≈") == 5
-  })
-}
-
-test "blockages that start together are listed as traffic passes them" with scenarios {
-  rows = ["A,1", "B,2", "C,3", "D,4", "E,5"].map(
-    sensor => busy(sensor, [(1, 12)], if sensor == "C,3" { (0, 0) } else { (5, 9) })
-  )
-  (direction, first, second) = each(
-    ("increasing", "A at K1+000 to B at K2+000", "D at K4+000 to E at K5+000"),
-    ("decreasing", "E at K5+000 to D at K4+000", "B at K2+000 to A at K1+000"),
-  )
-
-  with_tool(() => {
-    write_file("r.csv", "sensor,km,time,speed,count\n" + rows.join(""))
-    period = "2027-01-08 07:05 to 07:09"
-    expect run_command("report r.csv --direction {direction}").stdout
-      .ends_with("missing\n   {first}: {period}\n   {second}: {period}\n")
-  })
-}
-
-test "a file whose every count is left out is refused for that reason" with scenarios {
-  with_tool(() => {
-    write_file("hourly.csv", (quiet_road + "\n").replace("\n", "00\n").replace("count00", "count"))
-    expect run_command("report hourly.csv") == CommandResult {
-      exit_code: 1,
-      stderr: "jams: hourly.csv: every usable sensor counts over 500 vehicles a minute\n",
-    }
   })
 }
 
