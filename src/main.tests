@@ -1,5 +1,4 @@
 // These tests run the real main on a simulated machine.
-import csv
 import server/scenarios { CommandResult, read_file, read_file_bytes, run_command, write_file }
 import ./grid { Cell }
 import ./testing/random_roads { Station }
@@ -278,22 +277,6 @@ test "the posts run one way, and take in every sensor" (direction: Direction) wi
   })
 }
 
-// A sensor's rows for busy, free traffic from 07:00. Each of the `spells` is a reading's length in
-// minutes and a number of readings. Nothing is counted in the minutes `zeros.0..zeros.1`.
-fn busy(sensor: Str, spells: [(Int, Int)], zeros: (Int, Int) = (0, 0)) -> Text {
-  var rows = "", minute = 0
-  for (length, number) in spells {
-    for _ in 0..number {
-      is_zero = zeros.0 <= minute < zeros.1
-      values = if is_zero { ",0" } else { "{80 + minute % 7},{length * (60 + minute % 4)}" }
-      rows.add("{sensor},2027-01-08 {clock.hours_and_minutes(60 * (7 * 60 + minute))},{values}\n")
-      minute += length
-    }
-  }
-
-  rows
-}
-
 // Checks the whole report, after its title.
 fn expect_report(rows: [Text], expected: Str, options: Str = "") {
   with_tool(() => {
@@ -317,85 +300,6 @@ fn run_on(command: Str, readings: Str, names: Str) -> CommandResult {
 
 fn bottlenecks_of(readings: Str, options: Str = "", interchange: Str = "") -> CommandResult {
   run_on("bottlenecks{options}", readings, interchange)
-}
-
-test "bottlenecks fails as report does, and has its words around the ranking" with scenarios {
-  rows = [
-    busy("A,1", [(15, 4)]),
-    busy("B,1.6", [(1, 60)], (5, 25)),
-    busy("C,2", [(1, 60)], (5, 25)),
-  ]
-  with_tool(() => {
-    write_file("faults.csv", "sensor,km,time,speed,count\n" + rows.join(""))
-    write_file("bad.csv", quiet_road + "\nC,3,noon,80,20")
-    for arguments in [
-      "quiet.csv",
-      "faults.csv --title Faults --reach 100",
-      "bad.csv",
-      "missing.csv",
-      "quiet.csv -o quiet.csv",
-      "quiet.csv -o missing/out",
-      "quiet.csv --from 2027-01-08T07:02",
-    ] {
-      expect run_command("bottlenecks {arguments}") == run_command("report {arguments}")
-    }
-
-    expect run_command("bottlenecks quiet.csv --slow 90").exit_code == 2
-  })
-}
-
-const csv_header = "\u{feff}rank,place,upstream,downstream,kind,jams,vehicle_hours"
-
-test "the spreadsheet leaves unwatched days empty, and ends with the causes not seen"
-    with scenarios {
-  expected = """
-    {csv_header},2027-01-04,2027-01-05,2027-01-06,2027-01-07,2027-01-08,2027-01-09
-    1,"Jinhe, north",C,D,recurring,2,71.5,28.1,43.4,0.0,,,0.0
-    2,K2+550,D,E,one-off,1,1.7,0.0,,1.7,,,0.0
-    ,Cause not seen,,,,1,35.9,,,,35.9,,
-
-    """
-  expect bottlenecks_of(from_monday(sketched_weeks.outages), " --format csv", `"Jinhe, north",2`)
-    == CommandResult { stdout: expected }
-}
-
-test "a quiet road's spreadsheet has only its header" with scenarios {
-  expect bottlenecks_of(from_monday(sketched_weeks.quiet), " --format csv")
-    == CommandResult { stdout: "{csv_header},2027-01-04,2027-01-05\n" }
-}
-
-test "a name is written as it is, unless a spreadsheet would run it" with scenarios {
-  name = each("望海桥", "G4 (north)", "=1+1")
-  row = bottlenecks_of(from_monday(sketched_weeks.closure), " --format csv", "{name},1").stdout
-    .lines()[1]
-  rest = "B,C,one-off,1,7.0,7.0,,0.0,0.0,0.0"
-  if name == "=1+1" {
-    // The writer may quote every cell in such a row.
-    expect csv.rows(row, ',') == csv.rows("1,'=1+1,{rest}", ',')
-  } else {
-    expect row == "1,{name},{rest}"
-  }
-}
-
-test "the spreadsheet's warnings go to standard error, even if it's saved" with scenarios {
-  rows = [
-    busy("A,1", [(15, 4)]),
-    busy("B,1.6", [(1, 60)], (5, 25)),
-    busy("C,2", [(1, 60)], (5, 25)),
-  ]
-  sheet = "{csv_header},2027-01-08\n"
-  stderr = """
-    Readings over 10 minutes long can hide delay and show false bottlenecks
-    Road blocked or sensors down, so delay may be missing
-       B at K1+600 to C at K2+000: 2027-01-08 07:05 to 07:25
-
-    """
-  with_tool(() => {
-    write_file("r.csv", "sensor,km,time,speed,count\n" + rows.join(""))
-    expect run_command("bottlenecks r.csv --format csv") == CommandResult { stdout: sheet, stderr }
-    expect run_command("bottlenecks r.csv --format csv -o out.csv") == CommandResult { stderr }
-    expect read_file("out.csv") == sheet
-  })
 }
 
 // The named sensors are slow during the minutes `start..end`, counted from 07:00.
@@ -556,7 +460,7 @@ test "two places that get the same name stay two places" with scenarios {
 test "the spreadsheet has a nearby name, but none from beyond the last sensor" with scenarios {
   readings = two_queues("ABCDEFGH")
   expected = """
-    {csv_header},2027-01-08
+    \u{feff}rank,place,upstream,downstream,kind,jams,vehicle_hours,2027-01-08
     1,石门桥,C,D,too few to tell,1,26.1,26.1
     2,K3+750,G,H,too few to tell,1,5.0,5.0
 

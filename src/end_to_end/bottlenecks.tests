@@ -1,6 +1,8 @@
 // The places that `bottlenecks` ranks, and the days that it gives them.
-import server/scenarios { CommandResult, run_command }
+import server/scenarios { CommandResult, run_command, write_file }
 import ../testing/command { run_on, with_files }
+import ../testing/sketched_readings { readings_csv }
+import ../testing/sketched_roads { faulty_road, quiet_road }
 import ../testing/sketched_weeks { from_monday }
 
 test "a daily queue is ranked above a crash" with scenarios {
@@ -118,6 +120,26 @@ test "a day isn't watched if its road was blocked, or the map ends too soon" wit
   readings = from_monday(sketched_weeks.closure)
   expect run_on("bottlenecks r.csv --to 2027-01-08T07:10", readings)
     == CommandResult { stdout: expected }
+}
+
+test "bottlenecks fails as report does, and has its words around the ranking" with scenarios {
+  with_files(readings_csv(quiet_road), () => {
+    write_file("faults.csv", readings_csv(faulty_road))
+    write_file("bad.csv", readings_csv(quiet_road) + "C,3,noon,80,20")
+    for arguments in [
+      "r.csv",
+      "faults.csv --title Faults --reach 100",
+      "bad.csv",
+      "missing.csv",
+      "r.csv -o r.csv",
+      "r.csv -o missing/out",
+      "r.csv --from 2027-01-08T07:02",
+    ] {
+      expect run_command("bottlenecks {arguments}") == run_command("report {arguments}")
+    }
+
+    expect run_command("bottlenecks r.csv --slow 90").exit_code == 2
+  })
 }
 
 test "only bottlenecks takes a format, and only one that it knows" with scenarios {
