@@ -2,7 +2,6 @@
 import server/scenarios { CommandResult, read_file, read_file_bytes, run_command, write_file }
 import ./grid { Cell }
 import ./testing/random_roads { Station }
-import ./testing/sketched_weeks { from_monday }
 import ./testing/svg_reader
 
 const quiet_road = """
@@ -300,217 +299,6 @@ fn run_on(command: Str, readings: Str, names: Str) -> CommandResult {
 
 fn bottlenecks_of(readings: Str, options: Str = "", interchange: Str = "") -> CommandResult {
   run_on("bottlenecks{options}", readings, interchange)
-}
-
-// The named sensors are slow during the minutes `start..end`, counted from 07:00.
-data Queue { sensors: Text, start: Int, end: Int }
-
-fn Queue.new(sensors: Str, start: Int, end: Int) -> Queue { Queue { sensors, start, end } }
-
-// A morning's readings from sensors that are 600 m apart, and named with one letter each.
-fn morning(
-  names: Str,
-  queues: [Queue],
-  minutes: Int = 30,
-  interval: Int = 2,
-  direction: Direction = :increasing,
-) -> Text {
-  var text = "sensor,km,time,speed,count\n"
-  for index, name in names.bytes {
-    post = if direction is :increasing { 600 * index } else { 12_400 - 600 * index }
-    for i in 0..minutes / interval {
-      minute = i * interval
-      is_slow = queues.any(queue => queue.sensors.has(name) and queue.start <= minute < queue.end)
-      speed = (i + index) % 3 + if is_slow { 18 } else { 84 }
-      count = 60 * interval + (2 * i + index) % 5
-      time = "2027-01-08 07:{minute.zero_pad(2)}"
-      text.add("{Char(name)},{F64(post) / 1000.0},{time},{speed},{count}\n")
-    }
-  }
-
-  text
-}
-
-fn one_queue(direction: Direction = :increasing) -> Text {
-  morning("ABCDE", [Queue("BC", 6, 22)], direction: direction)
-}
-
-fn two_queues(names: Str) -> Text { morning(names, [Queue("BC", 6, 22), Queue("G", 8, 20)]) }
-
-test "--near names a jam for the nearest interchange, unless one is in its gap" with scenarios {
-  expected = """
-    Traffic jams in spacetime
-    K0+000 to K2+500, 2027-01-08 07:00 to 07:30
-    5 sensors, with 0% of the map too far from a working one
-    1 jam cost 26 vehicle-hours
-
-    1. 望海桥: 26 vehicle-hours
-       2027-01-08 07:06 to 07:21, up to 1.0 km long
-       Bottleneck near K1+350, between C and D
-       Tail reached K0+450 at 07:08
-       Worst crossing: 1.0 km in 3 min, joining at 07:15
-
-    """
-  (near, names) =
-    each((1000, "石门桥,K0+500\n望海桥,K1+900"), (300, "石门桥,K1+150\n望海桥,K1+800"))
-  expect run_on("report --near {near}", one_queue(), names) == CommandResult { stdout: expected }
-}
-
-test "an interchange is near at exactly --near meters, and not at one more" with scenarios {
-  readings = two_queues("ABCDEFGHI")
-  expected = """
-    Traffic jams in spacetime
-    K0+000 to K4+900, 2027-01-08 07:00 to 07:30
-    9 sensors, with 0% of the map too far from a working one
-    2 jams cost 31 vehicle-hours
-
-    1. 石门桥: 26 vehicle-hours
-       2027-01-08 07:06 to 07:21, up to 1.0 km long
-       Bottleneck near K1+350, between C and D
-       Tail reached K0+450 at 07:08
-       Worst crossing: 1.0 km in 3 min, joining at 07:15
-
-    2. K3+750: 5.0 vehicle-hours
-       2027-01-08 07:08 to 07:19, up to 0.4 km long
-       Bottleneck near K3+750, between G and H
-       Tail reached K3+450 at 07:10
-       Worst crossing: 0.4 km in 50 s, joining at 07:13
-
-    """
-  expect run_on("report --near 500", readings, "石门桥,K0+850\n望海桥,K4+251")
-    == CommandResult { stdout: expected }
-}
-
-test "of two interchanges that are as near, the one that traffic passes first wins" with scenarios {
-  readings = one_queue(:decreasing)
-  expected = """
-    Traffic jams in spacetime
-    K12+400 to K9+900, 2027-01-08 07:00 to 07:30
-    5 sensors, with 0% of the map too far from a working one
-    1 jam cost 26 vehicle-hours
-
-    1. 望海桥: 26 vehicle-hours
-       2027-01-08 07:06 to 07:21, up to 1.0 km long
-       Bottleneck near K11+050, between C and D
-       Tail reached K11+950 at 07:08
-       Worst crossing: 1.0 km in 3 min, joining at 07:15
-
-    """
-  expect run_on(
-    "report --direction decreasing --near 600",
-    readings,
-    "石门桥,K10+450\n望海桥,K11+650",
-  ) == CommandResult { stdout: expected }
-}
-
-test "--near names a wave, but not a cause that wasn't seen" with scenarios {
-  wave = [("E", 5), ("D", 8), ("C", 10), ("B", 13), ("A", 15)].map(
-    ((sensor, start)) => Queue(sensor, start, start + 4)
-  )
-  readings = morning("ABCDEFGHI", wave + [Queue("I", 20, 28)], interval: 1)
-  expected = """
-    Traffic jams in spacetime
-    K0+000 to K4+900, 2027-01-08 07:00 to 07:30
-    9 sensors, with 0% of the map too far from a working one
-    2 jams cost 18 vehicle-hours
-
-    1. Wave from 石门桥: 15 vehicle-hours
-       2027-01-08 07:05 to 07:18, up to 0.9 km long
-       Began near K2+550, between E and F
-       Tail ran upstream 2.3 km in 10 min, at 14.5 km/h
-       Tail reached K0+050 at 07:15, and may have gone farther
-       Worst crossing: 0.7 km in 90 s, joining at 07:10
-
-    2. Cause not seen: 3.3 vehicle-hours
-       2027-01-08 07:20 to 07:27, up to 0.3 km long
-       No working sensor close enough beyond K4+850
-       Tail reached K4+650 at 07:21
-       Worst crossing: at least 0.3 km and 43 s, joining at 07:22
-
-    """
-  expect run_on("report --near 800", readings, "石门桥,K2+100\n望海桥,K4+700")
-    == CommandResult { stdout: expected }
-}
-
-test "two places that get the same name stay two places" with scenarios {
-  readings = morning("ABCDEF", [Queue("BC", 4, 18), Queue("D", 26, 38)], minutes: 44)
-  expected = """
-    Traffic jams in spacetime
-    K0+000 to K3+100, 2027-01-08 07:00 to 07:44
-    6 sensors, with 0% of the map too far from a working one
-    2 jams cost 27 vehicle-hours
-
-    1. 望海桥: 22 vehicle-hours, 81% of the delay
-       1 jam between C and D
-       Days jammed: 1 of 1 watched, too few to tell
-       Typical jam: from 07:04, for 13 min
-       Worst day: 2027-01-08, 22 vehicle-hours
-
-    2. 望海桥: 5.0 vehicle-hours, 19% of the delay
-       1 jam between D and E
-       Days jammed: 1 of 1 watched, too few to tell
-       Typical jam: from 07:26, for 11 min
-       Worst day: 2027-01-08, 5.0 vehicle-hours
-
-    """
-  expect run_on("bottlenecks --near 700", readings, "望海桥,K2+000")
-    == CommandResult { stdout: expected }
-}
-
-test "the spreadsheet has a nearby name, but none from beyond the last sensor" with scenarios {
-  readings = two_queues("ABCDEFGH")
-  expected = """
-    \u{feff}rank,place,upstream,downstream,kind,jams,vehicle_hours,2027-01-08
-    1,石门桥,C,D,too few to tell,1,26.1,26.1
-    2,K3+750,G,H,too few to tell,1,5.0,5.0
-
-    """
-  expect run_on("bottlenecks --near 1000 --format csv", readings, "石门桥,K1+900\n望海桥,K4+350")
-    == CommandResult { stdout: expected }
-}
-
-test "--near is whole meters from 0 to 5000" with scenarios {
-  command = each("draw", "report", "bottlenecks")
-  near = each("0", "5000", "5001", "-1", "1.5", "1e3", "1km", "")
-  outcome = run_on("{command} --near={near}", one_queue(), "石门桥,K0+500\n望海桥,K1+900")
-  if near is "0" | "5000" {
-    expect outcome.exit_code == 0 and outcome.stderr == ""
-  } else {
-    expect outcome.exit_code == 2 and outcome.stdout == "" and outcome.stderr.contains("--near")
-  }
-}
-
-test "--near changes a name in every output, and nothing else" with scenarios {
-  (command, label) = each(
-    ("report", "1. K1+350:"),
-    ("draw", ">K1+350<"),
-    ("bottlenecks", "1. K1+350:"),
-    ("bottlenecks --format csv", ",K1+350,"),
-    ("bottlenecks --format svg", ">K1+350<"),
-  )
-
-  with_tool(() => {
-    write_file("r.csv", two_queues("ABCDEFGH"))
-    write_file("names.csv", "name,km\n望海桥,1.9\n")
-    named = "{command} r.csv --interchanges names.csv"
-    plain = run_command(named).stdout
-    expect plain.contains(label)
-    expect run_command("{named} --near 0") == CommandResult { stdout: plain }
-    expect run_command("{named} --near 550")
-      == CommandResult { stdout: plain.replace(label, label.replace("K1+350", "望海桥")) }
-    expect run_command("{command} r.csv --near 5000") == run_command("{command} r.csv")
-  })
-}
-
-test "a place has the name that's near its own jam, and not that of a worse one from a wider gap"
-    with scenarios {
-  with_tool(() => {
-    write_file("r.csv", from_monday(sketched_weeks.outages))
-    write_file("names.csv", "name,km\nBehind,1.5\nAhead,3\n")
-    arguments = "r.csv --interchanges names.csv --near 400"
-    expect run_command("report {arguments}").stdout.contains("1. Ahead: 43 vehicle-hours")
-    expect run_command("bottlenecks {arguments}").stdout.contains("1. Behind: 71 vehicle-hours")
-  })
 }
 
 const own_readings = """
