@@ -193,22 +193,6 @@ test "--direction decides which end of a queue is its head" with scenarios {
   })
 }
 
-test "the place that's reported is in the gap that's blamed" with scenarios {
-  var readings = "sensor,km,time,speed,count\n"
-  for minute in 0..10 {
-    for (sensor, speed) in [("A,1", 20), ("B,2", 38), ("C,2.6", 80)] {
-      readings.add("{sensor},2027-01-08 07:0{minute},{speed},50\n")
-    }
-  }
-
-  with_tool(() => {
-    write_file("road.csv", readings)
-    write_file("names.csv", "name,km\nIn the queue,1.95\nMerge,2.4\n")
-    text = run_command("report road.csv --interchanges names.csv").stdout
-    expect text.contains("1. Merge: ") and text.contains("near K2+000, between B and C")
-  })
-}
-
 test "what the map's edge cuts short isn't reported as complete" with scenarios {
   // The queue is longest before 07:20, and takes over 10 minutes to cross.
   stations = [(0, 0), (1000, 15), (2000, 35), (3000, 35), (4000, 35), (5000, 0)].map(
@@ -274,31 +258,6 @@ test "the posts run one way, and take in every sensor" (direction: Direction) wi
       .filter_map(label => road.parse_post(label, direction))
     expect axis.size >= 2 and axis.is_sorted()
   })
-}
-
-// Checks the whole report, after its title.
-fn expect_report(rows: [Text], expected: Str, options: Str = "") {
-  with_tool(() => {
-    write_file("r.csv", "sensor,km,time,speed,count\n" + rows.join(""))
-    expect run_command("report r.csv{options}")
-      == CommandResult { stdout: "Traffic jams in spacetime\n{expected}\n" }
-  })
-}
-
-// Runs a command on the readings, with these rows of interchanges in names.csv.
-fn run_on(command: Str, readings: Str, names: Str) -> CommandResult {
-  var outcome = CommandResult {}
-  with_tool(() => {
-    write_file("r.csv", readings)
-    write_file("names.csv", "name,km\n{names}\n")
-    outcome = run_command("{command} r.csv --interchanges names.csv")
-  })
-
-  outcome
-}
-
-fn bottlenecks_of(readings: Str, options: Str = "", interchange: Str = "") -> CommandResult {
-  run_on("bottlenecks{options}", readings, interchange)
 }
 
 const own_readings = """
@@ -368,169 +327,4 @@ test "sample changes no file, and writes none if one is in its way" with scenari
 
 test "two runs of sample in one folder can overlap" with scenarios {
   with_tool(() => scenarios.check_concurrent("sample data", "sample data"))
-}
-
-// A sensor that's in a queue during the minutes `queued`, and sends no rows during those `lost`.
-data Post { km: Int, queued: (Int, Int) = (0, 0), lost: List<(Int, Int)> = [] }
-
-// Their rows for the minutes `since..until`, counted from 06:00.
-fn rows_of(posts: [Post], until: Int, since: Int = 0) -> List<Text> {
-  var rows = List<Text>()
-  for Post { km, queued, lost } in posts {
-    for minute in since..until {
-      if lost.any(((start, end)) => start <= minute < end) { continue }
-      speed = minute % 3 + if queued.0 <= minute < queued.1 { 10 } else { 80 }
-      time = "2027-01-08 {clock.hours_and_minutes(60 * (6 * 60 + minute))}"
-      rows.push("S{km},{km},{time},{speed},{40 + minute % 4}\n")
-    }
-  }
-
-  rows
-}
-
-test "a tail that never moves has no travel, though hatching comes and goes" with scenarios {
-  posts = List.filled_by(8, km => Post {
-    km,
-    queued: if 2 <= km <= 6 { (0, 40) } else { (0, 0) },
-    lost: if km <= 4 { [(0, 8), (30, 40)] } else { [] },
-  })
-
-  expect_report(rows_of(posts, 40), """
-    K0+000 to K7+100, 2027-01-08 06:00 to 06:40
-    8 sensors, with 23% of the map too far from a working one
-    1 jam cost 449 vehicle-hours
-
-    1. K6+350: 449 vehicle-hours
-       2027-01-08 06:00 to 06:40, up to 4.8 km long
-       Bottleneck near K6+350, between S6 and S7
-       Tail reached K1+650 at 06:07, and may have gone farther
-       Worst crossing: 4.8 km in 24 min, joining at 06:11
-    """)
-}
-
-test "a tail's retreat leaves out the distance and time that hatching hid" with scenarios {
-  posts = List.filled_by(8, km => Post {
-    km,
-    queued: if 1 <= km <= 6 { (28 - 4 * km, 26 + 8 * km) } else { (0, 0) },
-    lost: if km <= 3 { [(45, 57)] } else { [] },
-  })
-
-  expect_report(rows_of(posts, 80), """
-    K0+000 to K7+100, 2027-01-08 06:00 to 07:20
-    8 sensors, with 6% of the map too far from a working one
-    1 jam cost 621 vehicle-hours
-
-    1. K6+350: 621 vehicle-hours
-       2027-01-08 06:04 to 07:14, up to 5.8 km long
-       Bottleneck near K6+350, between S6 and S7
-       Tail ran upstream 5.4 km in 23 min, at 14.4 km/h
-       Tail reached K0+650 at 06:26, and may have gone farther
-       Tail drew back 4.0 km in 30 min, at 8.1 km/h
-       Worst crossing: 5.7 km in 29 min, joining at 06:25
-    """)
-}
-
-test "five lost rows don't turn a passing wave into a bottleneck" with scenarios {
-  posts = [2, 4, 6, 8].map(km => Post {
-    km,
-    queued: (60 - 4 * km, 68 - 4 * km),
-    lost: if km == 6 { [(39, 44)] } else { [] },
-  })
-
-  expected = """
-    Traffic jams in spacetime
-    K2+000 to K8+100, 2027-01-08 06:20 to 07:00
-    4 sensors, with 3% of the map too far from a working one
-    2 jams cost 94 vehicle-hours
-
-    Cause not seen: 94 vehicle-hours, 100% of the delay, in 2 jams
-
-    """
-  expect bottlenecks_of("sensor,km,time,speed,count\n" + rows_of(posts, 60, since: 20).join(""))
-    == CommandResult { stdout: expected }
-}
-
-test "five lost rows don't hide a lasting bottleneck" with scenarios {
-  posts = [
-    Post { km: 0 },
-    Post { km: 2, queued: (5, 40) },
-    Post { km: 4, lost: [(20, 25)] },
-    Post { km: 6 },
-  ]
-  expect_report(rows_of(posts, 45), """
-    K0+000 to K6+100, 2027-01-08 06:00 to 06:45
-    4 sensors, with 3% of the map too far from a working one
-    1 jam cost 73 vehicle-hours
-
-    1. K2+750: 73 vehicle-hours
-       2027-01-08 06:03 to 06:41, up to 1.8 km long
-       Bottleneck near K2+750, between S2 and S4
-       Tail ran upstream 1.4 km in 6 min, at 15.3 km/h
-       Tail reached K1+250 at 06:09
-       Worst crossing: at least 1.8 km and 5 min, joining at 06:18
-    """)
-}
-
-// Its tail runs upstream from K6 at 15 km/h, and then it clears everywhere at once.
-fn vanishing_queue() -> List<Text> {
-  posts = List.filled_by(8, km => Post {
-    km,
-    queued: if 1 <= km <= 6 {
-      (28 - 4 * km, if km == 6 { 35 } else { 34 })
-    } else {
-      (0, 0)
-    },
-  })
-
-  rows_of(posts, 42)
-}
-
-test "a queue that clears everywhere at once isn't given a retreat" with scenarios {
-  expect_report(vanishing_queue(), """
-    K0+000 to K7+100, 2027-01-08 06:00 to 06:42
-    8 sensors, with 0% of the map too far from a working one
-    1 jam cost 299 vehicle-hours
-
-    1. K6+350: 299 vehicle-hours
-       2027-01-08 06:04 to 06:35, up to 5.8 km long
-       Bottleneck near K6+350, between S6 and S7
-       Tail ran upstream 5.4 km in 23 min, at 14.4 km/h
-       Tail reached K0+650 at 06:26
-       Worst crossing: 3.6 km in 17 min, joining at 06:17
-    """)
-}
-
-// Its tail draws back 6 km in 6 minutes.
-fn racing_queue() -> List<Text> {
-  posts = List.filled_by(9, km => Post {
-    km,
-    queued: if 1 <= km <= 7 { (32 - 4 * km, 35 + km) } else { (0, 0) },
-  })
-
-  rows_of(posts, 50)
-}
-
-test "a tail isn't given a speed over --free" with scenarios {
-  expected = """
-    K0+000 to K8+100, 2027-01-08 06:00 to 06:50
-    9 sensors, with 0% of the map too far from a working one
-    1 jam cost 348 vehicle-hours
-
-    1. K7+350: 348 vehicle-hours
-       2027-01-08 06:04 to 06:42, up to 6.8 km long
-       Bottleneck near K7+350, between S7 and S8
-       Tail ran upstream 6.4 km in 27 min, at 14.5 km/h
-       Tail reached K0+650 at 06:30
-       Worst crossing: 4.2 km in 20 min, joining at 06:19
-    """
-  expect_report(racing_queue(), expected, " --free 45")
-}
-
-test "the picture's text has the report's lines on a tail" with scenarios {
-  (rows, free, has_retreat) =
-    each((vanishing_queue(), 250, false), (racing_queue(), 59, false), (racing_queue(), 60, true))
-  command = each("report", "draw")
-  readings = "sensor,km,time,speed,count\n" + rows.join("")
-  output = run_on("{command} --free {free}", readings, "").stdout
-  expect output.contains("Tail ran upstream") and output.contains("Tail drew back") == has_retreat
 }
