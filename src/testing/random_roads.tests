@@ -1,10 +1,15 @@
 // Draws short roads that have a queue, wide gaps and broken sensors, so that jams meet hatching.
 import random
+import ../road { Direction }
 import ../sensors { Reading, Sensor }
 
 pub const minutes = 40
 
-pub type Outage = lost | dead | frozen
+pub table Outage | symbol: Str {
+  lost           | "?"
+  dead           | "0"
+  frozen         | "F"
+}
 
 // A sensor that's out for the minutes `out.0..out.1`, and in a queue for `queued.0..queued.1`.
 pub data Station { position: Int, outage: Outage, out: (Int, Int), queued: (Int, Int) }
@@ -32,12 +37,14 @@ pub fn draw(seed: u64) -> List<Station> {
 
 pub fn Station.is_out(self, minute: Int) -> Bool { @out.0 <= minute < @out.1 }
 
+fn Station.is_queued(self, minute: Int) -> Bool { @queued.0 <= minute < @queued.1 }
+
 // What the station sends, if it repeats `frozen_speed` while it's frozen.
 pub fn Station.sensor(self, frozen_speed: Int = 55) -> Sensor {
   var readings = List<Reading>()
   for minute in 0..minutes {
     time = 60 * minute
-    speed = if @queued.0 <= minute < @queued.1 { 120 } else { 750 }
+    speed = if @is_queued(minute) { 120 } else { 750 }
     if not @is_out(minute) {
       readings.push(Reading { time, speed: speed + minute % 2, count: 50 + minute % 2 })
       continue
@@ -51,4 +58,21 @@ pub fn Station.sensor(self, frozen_speed: Int = 55) -> Sensor {
   }
 
   Sensor { name: "S{@position}", position: @position, readings }
+}
+
+// The stations as a sketch for `readings_csv`. Traffic enters at K10, whichever way the posts run.
+pub fn sketch_of(stations: [Station], direction: Direction) -> Text {
+  var sketch = ""
+  for station in stations {
+    post = 10_000 + if direction is :increasing { station.position } else { -station.position }
+    sketch.add("S{station.position},{F64(post) / 1000.0} ")
+    for minute in 0..minutes { sketch.add(station.symbol(minute)) }
+    sketch.add("\n")
+  }
+
+  sketch
+}
+
+fn Station.symbol(self, minute: Int) -> Str {
+  if @is_out(minute) { @outage.symbol } else if @is_queued(minute) { "@" } else { "." }
 }
