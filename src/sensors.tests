@@ -1,4 +1,4 @@
-const header = "sensor,km,time,speed,count\n"
+import ./testing/sketched_readings { header }
 
 fn complaint(rows: Str) -> Text {
   _ = parse(header + rows, :increasing) catch e { return e.message }
