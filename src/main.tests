@@ -2,11 +2,11 @@
 // testing/ has the helpers that make inputs and run it.
 import server/scenarios { CommandResult, read_file, run_command }
 import ./testing/command { run_on, with_files }
-import ./testing/sketched_readings { header, readings_csv }
+import ./testing/sketched_readings { header, readings_from }
 import ./testing/sketched_roads { quiet_road }
 
 test "a quiet road is reported" with scenarios {
-  expect run_on("report r.csv", readings_csv(quiet_road)) == CommandResult {
+  expect run_on("report r.csv", readings_from(quiet_road)) == CommandResult {
     stdout: """
       Traffic jams in spacetime
       K1+000 to K2+100, 2027-01-08 07:00 to 07:02
@@ -18,7 +18,7 @@ test "a quiet road is reported" with scenarios {
 }
 
 test "bad data exits with 1, and a file that can't be read with 2" with scenarios {
-  with_files(readings_csv(quiet_road) + "C,3,noon,80,20", () => {
+  with_files(readings_from(quiet_road) + "C,3,noon,80,20", () => {
     expect run_command("report r.csv") == CommandResult {
       exit_code: 1,
       stderr: "jams: r.csv: line 6: time should look like 2027-01-08 07:30\n",
@@ -30,12 +30,12 @@ test "bad data exits with 1, and a file that can't be read with 2" with scenario
 }
 
 test "the output never replaces an input" with scenarios {
-  expect run_on("report r.csv -o ./r.csv", readings_csv(quiet_road))
+  expect run_on("report r.csv -o ./r.csv", readings_from(quiet_road))
     == CommandResult { exit_code: 3, stderr: "jams: --out would overwrite r.csv\n" }
 }
 
 test "a picture is printed or saved, with its names escaped" with scenarios {
-  with_files(readings_csv(quiet_road), "四惠桥 <A&B>,1.5\nElsewhere,9", () => {
+  with_files(readings_from(quiet_road), "四惠桥 <A&B>,1.5\nElsewhere,9", () => {
     svg = run_command("draw r.csv --interchanges i.csv").stdout
     expect svg.starts_with("<svg ") and svg.contains(">四惠桥 &lt;A&amp;B&gt;<")
     expect not svg.contains("Elsewhere")

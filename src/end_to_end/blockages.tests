@@ -1,7 +1,7 @@
 // Road that's reported and drawn as blocked.
 import server/scenarios { CommandResult }
 import ../testing/command { run_on }
-import ../testing/sketched_readings { readings_csv }
+import ../testing/sketched_readings { readings_from }
 import ../testing/svg_reader
 
 const closed_road = """
@@ -13,7 +13,7 @@ const closed_road = """
   """
 
 test "a busy road that's closed for 10 minutes is reported" with scenarios {
-  readings = readings_csv(closed_road)
+  readings = readings_from(closed_road)
   expected = """
     Traffic jams in spacetime
     K1+000 to K3+600, 2027-01-08 07:00 to 07:20
@@ -28,7 +28,7 @@ test "a busy road that's closed for 10 minutes is reported" with scenarios {
 }
 
 test "a busy road that's closed for 10 minutes isn't drawn as free" with scenarios {
-  picture = run_on("draw r.csv", readings_csv(closed_road)).stdout
+  picture = run_on("draw r.csv", readings_from(closed_road)).stdout
   (map, legend) = picture.cut_text("id='legend'")
   expect map.contains(">1 blockage, so delay may be missing<")
 
@@ -57,7 +57,7 @@ test "a blockage needs neighbors that stop together for 3 minutes, after 150 veh
     """
 
   // Before they stop, E counts 149 vehicles and F counts 150.
-  readings = readings_csv(sketch, vehicles: 60) + """
+  readings = readings_from(sketch, vehicles: 60) + """
     E,3,2027-01-08 07:00,80,50
     E,3,2027-01-08 07:01,81,49
     E,3,2027-01-08 07:02,82,50
@@ -80,7 +80,7 @@ test "a blockage needs neighbors that stop together for 3 minutes, after 150 veh
 
 test "blockages are cut to the period, and reach past a sensor that isn't in use" with scenarios {
   options = "--direction decreasing --from 2027-01-08T07:10 --to 2027-01-08T07:35"
-  readings = readings_csv("""
+  readings = readings_from("""
     A,5   .....00000000000000000000...............
     X,4.7 .
     B,4.4 ......000000000000000000................
@@ -107,7 +107,7 @@ test "blockages are cut to the period, and reach past a sensor that isn't in use
 }
 
 test "blockages that start together are listed as traffic passes them" with scenarios {
-  readings = readings_csv("""
+  readings = readings_from("""
     A,1 .....0000...
     B,2 .....0000...
     C,3 ............

@@ -1,7 +1,7 @@
 // The places that `bottlenecks` ranks, and the days that it gives them.
 import server/scenarios { CommandResult, run_command, write_file }
 import ../testing/command { run_on, with_files }
-import ../testing/sketched_readings { readings_csv }
+import ../testing/sketched_readings { readings_from }
 import ../testing/sketched_roads { faulty_road, quiet_road }
 import ../testing/sketched_weeks { from_monday }
 
@@ -123,9 +123,9 @@ test "a day isn't watched if its road was blocked, or the map ends too soon" wit
 }
 
 test "bottlenecks fails as report does, and has its words around the ranking" with scenarios {
-  with_files(readings_csv(quiet_road), () => {
-    write_file("faults.csv", readings_csv(faulty_road))
-    write_file("bad.csv", readings_csv(quiet_road) + "C,3,noon,80,20")
+  with_files(readings_from(quiet_road), () => {
+    write_file("faults.csv", readings_from(faulty_road))
+    write_file("bad.csv", readings_from(quiet_road) + "C,3,noon,80,20")
     for arguments in [
       "r.csv",
       "faults.csv --title Faults --reach 100",

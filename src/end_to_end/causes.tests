@@ -1,7 +1,7 @@
 // Which road a jam is blamed on, and when its cause isn't seen.
 import server/scenarios { CommandResult }
 import ../testing/command { run_on }
-import ../testing/sketched_readings { header, readings_csv }
+import ../testing/sketched_readings { header, readings_from }
 
 test "the place that's reported is in the gap that's blamed" with scenarios {
   var readings = header
@@ -17,7 +17,7 @@ test "the place that's reported is in the gap that's blamed" with scenarios {
 }
 
 test "five lost rows don't turn a passing wave into a bottleneck" with scenarios {
-  readings = readings_csv(
+  readings = readings_from(
     """
       S2,2 ????????????????????................................!!!!!!!!
       S4,4 ????????????????????........................!!!!!!!!........
@@ -39,7 +39,7 @@ test "five lost rows don't turn a passing wave into a bottleneck" with scenarios
 }
 
 test "five lost rows don't hide a lasting bottleneck" with scenarios {
-  readings = readings_csv(
+  readings = readings_from(
     """
       S0,0 .............................................
       S2,2 .....!!!!!!!!!!!!!!!!!!!!!!!!!!!!!!!!!!!.....

@@ -1,12 +1,12 @@
 // The names that jams and places get from the interchanges, with and without --near.
 import server/scenarios { CommandResult, run_command }
 import ../testing/command { run_on, with_files }
-import ../testing/sketched_readings { readings_csv }
+import ../testing/sketched_readings { readings_from }
 import ../testing/sketched_weeks { from_monday }
 
 // The figures below are for this traffic, down to how it wavers.
 fn morning(sketch: Str, minutes: Int = 2) -> Text {
-  readings_csv(
+  readings_from(
     sketch,
     minutes: minutes,
     free_kmh: 84,

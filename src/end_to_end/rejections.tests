@@ -1,7 +1,7 @@
 // What's said of readings that can't be trusted.
 import server/scenarios { CommandResult }
 import ../testing/command { run_on }
-import ../testing/sketched_readings { readings_csv }
+import ../testing/sketched_readings { readings_from }
 
 test "rejected readings are reported" with scenarios {
   sketch = """
@@ -9,7 +9,7 @@ test "rejected readings are reported" with scenarios {
     B,2 ..
     C,3 ??????????FFFFFFFFFFFFFFFFFFFF
     """
-  readings = readings_csv(sketch) + "D,4,2027-01-08 07:00,255,9"
+  readings = readings_from(sketch) + "D,4,2027-01-08 07:00,255,9"
   expect run_on("report r.csv", readings).stdout.ends_with("""
     Rejected readings
        C at K3+000: frozen 2027-01-08 07:10 to 07:30
@@ -20,7 +20,7 @@ test "rejected readings are reported" with scenarios {
 }
 
 test "ten shorter gaps are a changed interval, and five aren't" with scenarios {
-  readings = readings_csv("""
+  readings = readings_from("""
     A,1   .----.----.----.----.----.----...........----.----.----.----.----.----.----.----.----.----
     B,1.6 .----.----.----.----.----.----......----.----.----.----.----.----.----.----.----.----.----
     """)
@@ -38,7 +38,7 @@ test "ten shorter gaps are a changed interval, and five aren't" with scenarios {
 }
 
 test "ten longer gaps are a changed interval, and nine aren't" with scenarios {
-  readings = readings_csv("""
+  readings = readings_from("""
     A,1   ...........-.-.-.-.-.-.-.-.-.-...............
     B,2.5 ...........-.-.-.-.-.-.-.-.-.................
     """)
@@ -62,7 +62,7 @@ test "a count of over 500 a minute is left out, and adds no delay" with scenario
     C,2.2 ....?...............
     D,2.8 ....?...............
     """
-  readings = readings_csv(sketch, vehicles: 50, waver: (_, step) => (step % 5, step % 3)) + """
+  readings = readings_from(sketch, vehicles: 50, waver: (_, step) => (step % 5, step % 3)) + """
     A,1,2027-01-08 07:10,18,9999
     C,2.2,2027-01-08 07:04,84,501
     D,2.8,2027-01-08 07:04,84,500
@@ -88,7 +88,7 @@ test "a count of over 500 a minute is left out, and adds no delay" with scenario
 }
 
 test "a file whose every count is left out is refused for that reason" with scenarios {
-  expect run_on("report r.csv", readings_csv("A,1 ..\nB,2 ..", vehicles: 2000)) == CommandResult {
+  expect run_on("report r.csv", readings_from("A,1 ..\nB,2 ..", vehicles: 2000)) == CommandResult {
     exit_code: 1,
     stderr: "jams: r.csv: every usable sensor counts over 500 vehicles a minute\n",
   }
@@ -99,7 +99,7 @@ test "readings of 15 minutes get a warning, and readings of 10 don't" with scena
     (".--.--.--.--", "\nReadings over 10 minutes long can hide delay and show false bottlenecks"),
     (".-.-.-.-.-.-", ""),
   )
-  readings = readings_csv("A,1 .-.-.-.-.-.-\nB,1.6 {steps}", minutes: 5)
+  readings = readings_from("A,1 .-.-.-.-.-.-\nB,1.6 {steps}", minutes: 5)
   expected = """
     Traffic jams in spacetime
     K1+000 to K1+700, 2027-01-08 07:00 to 08:00

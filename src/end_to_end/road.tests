@@ -4,7 +4,7 @@ import ../grid { Cell }
 import ../road { Direction }
 import ../testing/command { run_on, with_files }
 import ../testing/random_roads { Station }
-import ../testing/sketched_readings { readings_csv }
+import ../testing/sketched_readings { readings_from }
 import ../testing/svg_reader
 
 // Works out the hatching from the outages that were planted, and not from the readings.
@@ -27,7 +27,7 @@ fn cells_beyond(reach: Int, stations: [Station]) -> Set<Cell> {
 test "--reach decides what's hatched, in either direction" (seed: u64, direction: Direction)
     with scenarios {
   stations = random_roads.draw(seed)
-  with_files(readings_csv(random_roads.sketch_of(stations, direction)), () => {
+  with_files(readings_from(random_roads.sketch_of(stations, direction)), () => {
     for (option, reach) in [
       ("", 1000),
       (" --reach 100", 100),
@@ -50,7 +50,7 @@ fn wide_gap(direction: Direction) -> Text {
     queued: if position == 500 { (5, 35) } else { (0, 0) },
   })
 
-  readings_csv(random_roads.sketch_of(stations, direction))
+  readings_from(random_roads.sketch_of(stations, direction))
 }
 
 test "a bottleneck in a wide gap is only blamed once --reach covers all of it" with scenarios {
@@ -79,14 +79,14 @@ test "--direction decides which end of a queue is its head" with scenarios {
 }
 
 test "a road that runs down to K0 ends there" with scenarios {
-  expect run_on("report r.csv --direction decreasing", readings_csv("A,0 ..\nB,2 ..")).stdout
+  expect run_on("report r.csv --direction decreasing", readings_from("A,0 ..\nB,2 ..")).stdout
     .contains("K2+000 to K0+000")
 }
 
 test "the posts run one way, and take in every sensor" (direction: Direction) with scenarios {
   low = each(0, 1, 100)
   high = low + each(1, 100, 950)
-  readings = readings_csv("A,{road.post(low)} ..\nB,{road.post(high)} ..")
+  readings = readings_from("A,{road.post(low)} ..\nB,{road.post(high)} ..")
   picture = run_on("draw r.csv --direction {direction.name}", readings).stdout
   [start, end] = svg_reader.between(picture, "y='76'>", ",")
       .words()

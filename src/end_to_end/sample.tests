@@ -2,11 +2,14 @@
 import server/scenarios { CommandResult, read_file_bytes, run_command, write_file }
 import ../sample
 import ../testing/command { with_files }
-import ../testing/sketched_readings { readings_csv }
+import ../testing/sketched_readings { readings_from }
 
 test "sample leaves the user's own readings alone" with scenarios {
   with_files(() => {
-    write_file("data/readings.csv", readings_csv("S0,0 ....\nS1,1 ....", start: "2027-01-08 06:00"))
+    write_file(
+      "data/readings.csv",
+      readings_from("S0,0 ....\nS1,1 ....", start: "2027-01-08 06:00"),
+    )
     outcome = run_command("sample data")
     expect outcome.exit_code == 3 and outcome.stdout == ""
     expect outcome.stderr.contains("readings.csv")

@@ -2,7 +2,7 @@
 import csv
 import server/scenarios { CommandResult, read_file, run_command }
 import ../testing/command { run_on, with_files }
-import ../testing/sketched_readings { readings_csv }
+import ../testing/sketched_readings { readings_from }
 import ../testing/sketched_roads { faulty_road }
 import ../testing/sketched_weeks { from_monday }
 
@@ -49,7 +49,7 @@ test "the spreadsheet's warnings go to standard error, even if it's saved" with 
        B at K1+600 to C at K2+000: 2027-01-08 07:05 to 07:25
 
     """
-  with_files(readings_csv(faulty_road), () => {
+  with_files(readings_from(faulty_road), () => {
     expect run_command("bottlenecks r.csv --format csv") == CommandResult { stdout: sheet, stderr }
     expect run_command("bottlenecks r.csv --format csv -o out.csv") == CommandResult { stderr }
     expect read_file("out.csv") == sheet

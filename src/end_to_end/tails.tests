@@ -1,12 +1,12 @@
 // What's said of how a jam's tail traveled.
 import server/scenarios { CommandResult }
 import ../testing/command { run_on }
-import ../testing/sketched_readings { readings_csv }
+import ../testing/sketched_readings { readings_from }
 
 const six_oclock = "2027-01-08 06:00"
 
 test "a tail that never moves has no travel, though hatching comes and goes" with scenarios {
-  readings = readings_csv(
+  readings = readings_from(
     """
       S0,0 ????????......................??????????
       S1,1 ????????......................??????????
@@ -36,7 +36,7 @@ test "a tail that never moves has no travel, though hatching comes and goes" wit
 }
 
 test "a tail's retreat leaves out the distance and time that hatching hid" with scenarios {
-  readings = readings_csv(
+  readings = readings_from(
     """
       S0,0 .............................................????????????.......................
       S1,1 ........................!!!!!!!!!!...........????????????.......................
@@ -80,7 +80,7 @@ const vanishing_queue = """
   """
 
 test "a queue that clears everywhere at once isn't given a retreat" with scenarios {
-  readings = readings_csv(vanishing_queue, start: six_oclock)
+  readings = readings_from(vanishing_queue, start: six_oclock)
   expected = """
     Traffic jams in spacetime
     K0+000 to K7+100, 2027-01-08 06:00 to 06:42
@@ -112,7 +112,7 @@ const racing_queue = """
   """
 
 test "a tail isn't given a speed over --free" with scenarios {
-  readings = readings_csv(racing_queue, start: six_oclock)
+  readings = readings_from(racing_queue, start: six_oclock)
   expected = """
     Traffic jams in spacetime
     K0+000 to K8+100, 2027-01-08 06:00 to 06:50
@@ -134,6 +134,6 @@ test "the picture's text has the report's lines on a tail" with scenarios {
   (sketch, free, has_retreat) =
     each((vanishing_queue, 250, false), (racing_queue, 59, false), (racing_queue, 60, true))
   arguments = "{each("report", "draw")} r.csv --interchanges i.csv --free {free}"
-  output = run_on(arguments, readings_csv(sketch, start: six_oclock)).stdout
+  output = run_on(arguments, readings_from(sketch, start: six_oclock)).stdout
   expect output.contains("Tail ran upstream") and output.contains("Tail drew back") == has_retreat
 }

@@ -60,7 +60,7 @@ pub fn Station.sensor(self, frozen_speed: Int = 55) -> Sensor {
   Sensor { name: "S{@position}", position: @position, readings }
 }
 
-// The stations as a sketch for `readings_csv`. Traffic enters at K10, whichever way the posts run.
+// The stations as a sketch for `readings_from`. Traffic enters at K10, whichever way the posts run.
 pub fn sketch_of(stations: [Station], direction: Direction) -> Text {
   var sketch = ""
   for station in stations {

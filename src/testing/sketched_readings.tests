@@ -22,7 +22,7 @@ pub fn usual_waver(_line: Int, step: Int) -> (Int, Int) { (step % 3, step % 4) }
 
 // The first word begins at `start`, and a step is `minutes` long. A sensor counts `vehicles` a
 // minute, or `queued_vehicles` in a queue if that's given.
-pub fn readings_csv(
+pub fn readings_from(
   sketch: Str,
   start: Str = "2027-01-08 07:00",
   minutes: Int = 1,

@@ -1,9 +1,9 @@
 // Roads that were watched for a while on each of several days, from Monday 2027-01-04.
-import ./sketched_readings { readings_csv }
+import ./sketched_readings { readings_from }
 
 // The readings of a sketch that has these roads' dates and traffic.
 pub fn from_monday(sketch: Str, minutes: Int = 5, start: Str = "07:00") -> Text {
-  readings_csv(
+  readings_from(
     sketch,
     "2027-01-04 {start}",
     minutes,
