@@ -17,6 +17,38 @@ test "a quiet road is reported" with scenarios {
   }
 }
 
+test "rows may be shuffled or repeated, and spell their posts and times in several ways"
+    with scenarios {
+  readings = header + """
+    B,K13+100,2027-01-07T23:32:00Z,79,23
+    A,12.35,2027-01-08 07:31,81,22
+    B,13.1,2027-01-08T07:30:00+08:00,78,21
+    A,K12+350,2027-01-08T07:30,80,20
+    A,12.35,2027-01-07T23:31Z,81,22
+    B,13.1,2027-01-08 07:31:00,77,24
+    A,12.35,2027-01-08 07:32,255,20
+    """
+  expected = """
+    Traffic jams in spacetime
+    K12+300 to K13+200, 2027-01-08 07:30 to 07:33
+    2 sensors, with 0% of the map too far from a working one
+    No jams were seen
+
+    Rejected readings
+       A at K12+350: 1 impossible reading
+
+    """
+  expect run_on("report r.csv", readings) == CommandResult { stdout: expected }
+}
+
+test "two different readings for one sensor and time are refused" with scenarios {
+  outcome = run_on("draw r.csv", readings_from(quiet_road) + "B,2,2027-01-08 07:01,60,23")
+  expect outcome == CommandResult {
+    exit_code: 1,
+    stderr: "jams: r.csv: B has two different readings for 2027-01-08 07:01\n",
+  }
+}
+
 test "bad data exits with 1, and a file that can't be read with 2" with scenarios {
   with_files(readings_from(quiet_road) + "C,3,noon,80,20", () => {
     expect run_command("report r.csv") == CommandResult {
@@ -32,6 +64,14 @@ test "bad data exits with 1, and a file that can't be read with 2" with scenario
 test "the output never replaces an input" with scenarios {
   expect run_on("report r.csv -o ./r.csv", readings_from(quiet_road))
     == CommandResult { exit_code: 3, stderr: "jams: --out would overwrite r.csv\n" }
+}
+
+test "the output never replaces the interchanges" with scenarios {
+  with_files(readings_from(quiet_road), "金河桥,11", () => {
+    expect run_command("draw r.csv --interchanges i.csv -o i.csv")
+      == CommandResult { exit_code: 3, stderr: "jams: --out would overwrite i.csv\n" }
+    expect read_file("i.csv") == "name,km\n金河桥,11\n"
+  })
 }
 
 test "a picture is printed or saved, with its names escaped" with scenarios {

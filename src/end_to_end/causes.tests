@@ -64,3 +64,57 @@ test "five lost rows don't hide a lasting bottleneck" with scenarios {
     """
   expect run_on("report r.csv", readings) == CommandResult { stdout: expected }
 }
+
+test "a meter of --reach decides whether a cause is seen, and changes nothing else about its jam"
+    with scenarios {
+  (reach, hatched, name, cause) = each(
+    (1149, 7, "Cause not seen", "No working sensor close enough beyond K11+050"),
+    (1150, 0, "金河桥", "Bottleneck near K11+050, between B and C"),
+  )
+  sketch = """
+    A,10   ..............................
+    B,10.5 .....@@@@@@@@@@@@@@@@@@@@.....
+    C,12.9 ..............................
+    """
+  expected = """
+    Traffic jams in spacetime
+    K10+000 to K13+000, 2027-01-08 07:00 to 07:30
+    3 sensors, with {hatched}% of the map too far from a working one
+    1 jam cost 24 vehicle-hours
+
+    1. {name}: 24 vehicle-hours
+       2027-01-08 07:04 to 07:24, up to 0.7 km long
+       {cause}
+       Tail reached K10+450 at 07:06
+       Worst crossing: 0.7 km in 2 min, joining at 07:06
+
+    """
+  command = "report r.csv --interchanges i.csv --slow 30 --reach {reach}"
+  expect run_on(command, readings_from(sketch, vehicles: 50), "金河桥,11")
+    == CommandResult { stdout: expected }
+}
+
+test "a wave that comes from beyond the last sensor began out of sight" with scenarios {
+  sketch = """
+    S0,0 ...................!!!!!......
+    S1,1 ...............!!!!!..........
+    S2,2 ...........!!!!!..............
+    S3,3 .......!!!!!..................
+    S4,4 ...!!!!!......................
+    """
+  expected = """
+    Traffic jams in spacetime
+    K0+000 to K4+100, 2027-01-08 07:00 to 07:30
+    5 sensors, with 0% of the map too far from a working one
+    1 jam cost 42 vehicle-hours
+
+    1. Cause not seen: 42 vehicle-hours
+       2027-01-08 07:03 to 07:23, up to 1.2 km long
+       A moving jam that began out of sight
+       Tail ran upstream 4.0 km in 16 min, at 15.0 km/h
+       Tail reached K0+050 at 07:19, and may have gone farther
+       Worst crossing: 0.7 km in 2 min, joining at 07:16
+
+    """
+  expect run_on("report r.csv", readings_from(sketch)) == CommandResult { stdout: expected }
+}

@@ -19,6 +19,32 @@ test "rejected readings are reported" with scenarios {
     """)
 }
 
+test "each way of being stuck is reported, once it has lasted long enough" with scenarios {
+  sketch = """
+    A,1   ........................................
+    B,1.4 .....FFFFFFFFFFFFFFF....................
+    C,1.8 .....SSSSSSSSSSSSSSSSSSSSSSSSSSSSSS.....
+    D,2.2 .....CCCCCCCCCCCCCCCCCCCCCCCCCCCCCC.....
+    E,2.6 ...................._______________.....
+    F,3   .....ffffffffffffff.....................
+    """
+  expected = """
+    G4 northbound
+    K1+000 to K3+100, 2027-01-08 07:00 to 07:40
+    6 sensors, with 0% of the map too far from a working one
+    No jams were seen
+
+    Rejected readings
+       B at K1+400: frozen 2027-01-08 07:05 to 07:20
+       C at K1+800: speed stuck 2027-01-08 07:05 to 07:35
+       D at K2+200: count stuck 2027-01-08 07:05 to 07:35
+       E at K2+600: gave no speed 2027-01-08 07:20 to 07:35
+
+    """
+  expect run_on("report r.csv --title 'G4 northbound'", readings_from(sketch))
+    == CommandResult { stdout: expected }
+}
+
 test "ten shorter gaps are a changed interval, and five aren't" with scenarios {
   readings = readings_from("""
     A,1   .----.----.----.----.----.----...........----.----.----.----.----.----.----.----.----.----

@@ -55,3 +55,11 @@ test "the spreadsheet's warnings go to standard error, even if it's saved" with 
     expect read_file("out.csv") == sheet
   })
 }
+
+test "long readings get their warning with no blockage beside it" with scenarios {
+  readings = readings_from("A,1 ....\nB,1.6 ....", minutes: 15)
+  expect run_on("bottlenecks r.csv --format csv", readings) == CommandResult {
+    stdout: "{csv_header},2027-01-08\n",
+    stderr: "Readings over 10 minutes long can hide delay and show false bottlenecks\n",
+  }
+}

@@ -1,9 +1,14 @@
 // Writes a file of readings from a sketch. Each line has a sensor's name and post, and then a word
 // for each day, with a symbol for each step of time:
 //
-//   .  free traffic                   ~ # % @ !  a queue, at 25, 20, 18, 12 or 10 km/h
-//   -  the reading before it goes on  ?          a lost row
-//   0  nothing is counted             F          the sensor is frozen
+//   .          free traffic
+//   ~ # % @ !  a queue, at 25, 20, 18, 12 or 10 km/h
+//   -          the reading before it goes on
+//   ?          a lost row
+//   0          nothing is counted
+//   _          vehicles are counted, with no speed
+//   F f        the sensor is frozen, at 12 or 75 km/h
+//   S C        only its speed, or only its count, is stuck
 import ../clock { day, minute }
 
 pub const header: Text = "sensor,km,time,speed,count\n"
@@ -62,7 +67,11 @@ pub fn readings_from(
 fn sent(symbol: u8, speed: Int, count: Int) -> Text {
   match symbol {
     '0' => ",0"
+    '_' => ",{count}"
     'F' => "12,31"
+    'f' => "75,31"
+    'S' => "70,{count}"
+    'C' => "{speed},55"
     '.' | '~' | '#' | '%' | '@' | '!' => "{speed},{count}"
     else => panic("that's not a symbol")
   }
