@@ -3,7 +3,8 @@
 import graph { UnionFind }
 import ./grid { Grid }
 import ./road { Position }
-import ./screening { Screened, Stop }
+import ./screening { Screened }
+import ./stops { Stop }
 
 // The road from one sensor to another, during `start..end`.
 pub data Area { upstream: Position, downstream: Position, start: Int, end: Int }

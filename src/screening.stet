@@ -1,9 +1,10 @@
 // Rejects what a sensor says while it's faulty, and counts that no road could carry.
-part proofs/screening
+part proofs/stuck
 
-import ./clock { Time, hour, minute }
+import ./clock { hour, minute }
 import ./road { Position }
 import ./sensors { Reading, Sensor, in_time_order }
+import ./stops { Stop, are_in_order, are_the_stops }
 
 // The seconds that one reading covers.
 pub type Interval = Int where 1 <= it <= hour
@@ -34,13 +35,6 @@ pub fn Reason.description(self) -> Str {
 
 pub data Fault { reason: Reason, start: Int, end: Int }
 
-// A busy road doesn't empty for this long, so either it's blocked or the sensor is down.
-const min_stop_seconds = 3 * minute
-const busy_seconds = 15 * minute
-const min_busy_vehicles = 150
-
-pub data Stop { start: Int, end: Int }
-
 // A sensor with only the readings that can be trusted. The map is made from these alone.
 pub type Screened {
   pub readonly name: Text,
@@ -57,14 +51,6 @@ pub type Screened {
   }
 
   claim every reading in @readings { not counts_too_many(reading, @interval) }
-
-spec fn are_in_order(stops: [Stop]) -> Bool {
-  every j in 0..stops.size {
-    every i in 0..j {
-      stops[i].start < stops[j].start and stops[i].end < stops[j].end
-    }
-  }
-}
 
 pub spec fn Screened.is_stopped(self, time: Int) -> Bool {
   any stop in @stops { stop.start <= time < stop.end }
@@ -191,11 +177,11 @@ pub spec fn Screened.is_screened_from(self, sensor: Sensor) -> Bool {
         reading => not is_in_fault(reading, @faults) and counts_too_many(reading, @interval)
       )
     and if @interval is some(seconds) {
-      sent = sensor.readings.filter(
+      kept_or_faulty = sensor.readings.filter(
         reading => not counts_too_many(reading, @interval) or is_in_fault(reading, @faults)
       )
       are_the_faults(@faults, sensor.readings, seconds)
-        and are_the_stops(@stops, sent, @readings, seconds, sent.size)
+        and are_the_stops(@stops, kept_or_faulty, @readings, seconds, kept_or_faulty.size)
     } else {
       @faults.size == 0 and @stops.size == 0
     }
@@ -228,11 +214,11 @@ pub fn screen(sensor: Sensor) -> Screened {
     is_in_fault(reading, faulty.outermost) == is_in_fault(reading, faults)
   }
 
-  possible =
+  kept_or_faulty =
     sensor.readings.filter(reading => not has_error_code(reading, interval) or faulty.has(reading))
-  readings = possible.filter(reading => not faulty.has(reading))
-  stops: List<Stop> = if interval is some(seconds) {
-    find_stops(possible, readings, seconds)
+  readings = kept_or_faulty.filter(reading => not faulty.has(reading))
+  stopped: List<Stop> = if interval is some(seconds) {
+    stops.find(kept_or_faulty, readings, seconds)
   } else {
     []
   }
@@ -243,8 +229,8 @@ pub fn screen(sensor: Sensor) -> Screened {
     interval,
     readings,
     faults,
-    impossible_rows: sensor.impossible_rows + sensor.readings.size - possible.size,
-    stops,
+    impossible_rows: sensor.impossible_rows + sensor.readings.size - kept_or_faulty.size,
+    stops: stopped,
   }
 }
 
@@ -289,85 +275,6 @@ fn FaultIndex.has(self, reading: Reading) -> Bool {
 
 fn has_error_code(reading: Reading, interval: Interval?) -> Bool {
   interval is some(seconds) and reading.count * minute > max_vehicles_per_minute * seconds
-}
-
-// NOTES.md's rule for when the sensor is stopped during the run of zeros `first..=last`.
-spec fn shows_stop(sent: [Reading], kept: [Reading], first: Int, last: Int, interval: Int) -> Bool {
-  Symptom.silent.persists(sent, first, last)
-    and (first == 0 or sent[first - 1].count > 0)
-    and (last + 1 == sent.size or sent[last + 1].count > 0)
-    and sent[last].time + interval - sent[first].time >= 3 * 60
-    and counted_before(kept, sent[first].time) >= 150
-}
-
-spec fn counted_before(readings: [Reading], time: Int) -> Int {
-  readings.sum(reading => if time - 15 * 60 <= reading.time < time {
-    Int(reading.count)
-  } else {
-    0
-  })
-}
-
-// The stops are just those that are shown by runs that end before `end`.
-spec fn are_the_stops(
-  stops: [Stop],
-  sent: [Reading],
-  kept: [Reading],
-  interval: Int,
-  end: Int,
-) -> Bool {
-  every last in 0..min(end, sent.size) {
-    every first in 0..=last {
-      if shows_stop(sent, kept, first, last, interval) {
-        any stop in stops {
-          stop.start == sent[first].time and stop.end == sent[last].time + interval
-        }
-      }
-    }
-  }
-    and every stop in stops {
-      any last in 0..min(end, sent.size) {
-        any first in 0..=last {
-          shows_stop(sent, kept, first, last, interval)
-            and stop.start == sent[first].time
-            and stop.end == sent[last].time + interval
-        }
-      }
-    }
-}
-
-// A long run of zeros is rejected as a fault, so the runs are looked for in all that was sent.
-fn find_stops(sent: [Reading], kept: [Reading], interval: Interval) -> List<Stop> {
-  proved require in_time_order(sent) and in_time_order(kept)
-  claim are_the_stops(result, sent, kept, interval, sent.size)
-  claim are_in_order(result)
-
-  var stops = List<Stop>(), first = 0
-  for last, reading in sent {
-    // The readings before `first` are settled, and any since then are one run of zeros.
-    invariant are_the_stops(stops, sent, kept, interval, first)
-    invariant first == last or Symptom.silent.persists(sent, first, last)
-    invariant first == 0 or first == sent.size or sent[first - 1].count > 0 or sent[first].count > 0
-
-    if reading.count == 0 and sent.get(last + 1)?.count == 0 { continue }
-    (start, end) = (sent[first].time, reading.time + interval)
-    if reading.count == 0 and end - start >= min_stop_seconds and was_busy(kept, start) {
-      stops.push(Stop { start, end })
-    }
-
-    first = last + 1
-  }
-
-  stops
-}
-
-fn was_busy(readings: [Reading], time: Time) -> Bool {
-  proved require in_time_order(readings)
-  claim result == (counted_before(readings, time) >= 150)
-
-  first = readings.partition_point(reading => reading.time < time - busy_seconds)
-  end = readings.partition_point(reading => reading.time < time)
-  readings[first..end].sum(reading => reading.count) >= min_busy_vehicles
 }
 
 // How many times one reading follows another by this many seconds.

@@ -7,17 +7,20 @@ import ../sensors { Sensor }
 fn stops_of(sensor: Sensor) -> List<(Int, Int)> {
   screened = screening.screen(sensor)
   interval = screened.interval else return []
-  sent = sensor.readings.filter(
+  kept_or_faulty = sensor.readings.filter(
     reading => screened.readings.has(reading)
       or screened.faults.any(fault => fault.start <= reading.time < fault.end)
   )
 
   var stops = List<(Int, Int)>()
-  for first in 0..sent.size {
-    for last in first..sent.size {
-      if sent[last].count > 0 { break }
-      if sent.get(first - 1)?.count == 0 or sent.get(last + 1)?.count == 0 { continue }
-      (start, end) = (sent[first].time, sent[last].time + interval)
+  for first in 0..kept_or_faulty.size {
+    for last in first..kept_or_faulty.size {
+      if kept_or_faulty[last].count > 0 { break }
+      if kept_or_faulty.get(first - 1)?.count == 0 or kept_or_faulty.get(last + 1)?.count == 0 {
+        continue
+      }
+
+      (start, end) = (kept_or_faulty[first].time, kept_or_faulty[last].time + interval)
       before = screened.readings.filter(reading => 0 < start - reading.time <= 900)
       if end - start >= 180 and before.sum(reading => reading.count) >= 150 {
         stops.push((start, end))
