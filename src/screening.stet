@@ -3,9 +3,9 @@
 part screening/interval, screening/stuck, screening/changed_interval, screening/error_codes
 part screening/faults, screening/fault_index, proofs/stuck
 
-import ./clock { hour, minute }
+import ./clock { minute }
 import ./road { Position }
-import ./sensors { Reading, Sensor, in_time_order }
+import ./sensors { Interval, Reading, Sensor, in_time_order }
 import ./stops { Stop, are_in_order, are_the_stops }
 
 // A sensor with only the readings that can be trusted. The map is made from these alone.

@@ -1,4 +1,5 @@
 import random
+import ./clock { hour }
 import ./sensors { Count, Speed }
 
 // A sensor that works for 200 readings, except that `size` of them, from the 10th, are `broken`.

@@ -1,6 +1,6 @@
 // Reads the sensors' readings from CSV.
 import csv
-import ./clock { Time }
+import ./clock { Time, hour }
 import ./input { BadInput }
 import ./road { Direction, Position }
 
@@ -10,6 +10,9 @@ pub type Speed = Int where 0 <= it <= 250 * kmh
 
 // This is more than any road carries in one reading, and less than the error code 32,767.
 pub type Count = Int where 0 <= it <= 30_000
+
+// The seconds that one reading covers.
+pub type Interval = Int where 1 <= it <= hour
 
 // The vehicles that passed in the interval that begins at `time`, and their mean speed.
 pub data Reading { time: Time, speed: Speed?, count: Count }

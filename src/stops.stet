@@ -1,8 +1,7 @@
 // Finds when a sensor on a busy road counted nothing. This rejects no reading: blockages.stet
 // looks for neighbors that were stopped together.
 import ./clock { Time, minute }
-import ./screening { Interval }
-import ./sensors { Reading, in_time_order }
+import ./sensors { Interval, Reading, in_time_order }
 
 // A busy road doesn't empty for this long, so either it's blocked or the sensor is down.
 const min_stop_seconds = 3 * minute

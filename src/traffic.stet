@@ -1,7 +1,7 @@
 // The state of traffic at one place and time, and what one sensor says of it.
 import ./clock { hour }
-import ./screening { Interval, Screened }
-import ./sensors { Reading, Speed, in_time_order }
+import ./screening { Screened }
+import ./sensors { Interval, Reading, Speed, in_time_order }
 
 pub type Flow = u32  // vehicles per hour, in all lanes
 

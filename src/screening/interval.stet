@@ -1,9 +1,6 @@
 // Finds a sensor's interval, which the other rules measure its readings by.
 part of screening
 
-// The seconds that one reading covers.
-pub type Interval = Int where 1 <= it <= hour
-
 spec fn gap_before(readings: [Reading], index: Int) -> Int {
   if 0 < index < readings.size { readings[index].time - readings[index - 1].time } else { 0 }
 }
