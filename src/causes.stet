@@ -4,17 +4,19 @@ import ./clock { minute }
 import ./field { Field, jam_wave_kmh }
 import ./grid { Cell, Grid, cell_meters, cell_seconds }
 import ./regions { Region }
-import ./road { Position }
+import ./road { Gap, Position }
 import ./sensors { Speed }
 
 const min_standing_seconds = 5 * minute
 
 // A cell of the jam's head, and the working sensors that the jam ends between at that time. The
 // sensors are what's known, and the cell is only an estimate.
-pub data Site { cell: Cell, upstream: Position, downstream: Position }
+pub data Site { cell: Cell, gap: Gap }
 
 // The middle of a jam's last cell can fall just short of its last sensor.
-pub fn Site.estimate(self, grid: Grid) -> Int { max(grid.middle_position(@cell.row), @upstream) }
+pub fn Site.estimate(self, grid: Grid) -> Int {
+  max(grid.middle_position(@cell.row), @gap.upstream)
+}
 
 pub type Cause =
   | bottleneck(Site)
@@ -38,18 +40,24 @@ pub fn Cause.site(self) -> Site? {
 // hatched.
 pub spec fn is_in_sight(field: Field, site: Site) -> Bool {
   field.columns.get(site.cell.column) is some(snapshot)
-    and snapshot.has_sensor_at(site.upstream)
-    and snapshot.has_sensor_at(site.downstream)
-    and site.upstream < site.downstream
-    and every spot in snapshot.working { not (site.upstream < spot.position < site.downstream) }
-    and site.upstream < field.grid.exact_middle_position(site.cell.row + 1)
-    and field.grid.exact_middle_position(site.cell.row) < site.downstream
-    and field.at(site.cell) is not none
-    and every cell: Cell {
-      begins = field.grid.origin + cell.row * cell_meters
-      is_between = site.upstream < begins + cell_meters and begins <= site.downstream
-      if cell.column == site.cell.column and is_between { field.at(cell) is not none }
+    and snapshot.has_sensor_at(site.gap.upstream)
+    and snapshot.has_sensor_at(site.gap.downstream)
+    and site.gap.upstream < site.gap.downstream
+    and every spot in snapshot.working {
+      not (site.gap.upstream < spot.position < site.gap.downstream)
     }
+    and site.gap.upstream < field.grid.exact_middle_position(site.cell.row + 1)
+    and field.grid.exact_middle_position(site.cell.row) < site.gap.downstream
+    and field.at(site.cell) is not none
+    and has_no_hatching(field, site.gap, site.cell.column)
+}
+
+spec fn has_no_hatching(field: Field, gap: Gap, column: Int) -> Bool {
+  every cell: Cell {
+    begins = field.grid.origin + cell.row * cell_meters
+    is_between = gap.upstream < begins + cell_meters and begins <= gap.downstream
+    if cell.column == column and is_between { field.at(cell) is not none }
+  }
 }
 
 // The cell that holds the position has a speed at the site's time.
@@ -61,7 +69,7 @@ pub spec fn is_unhatched(field: Field, site: Site, position: Position) -> Bool {
 }
 
 pub proof fn gap_is_unhatched(field: Field, site: Site, position: Position) {
-  require site.upstream <= position <= site.downstream
+  require site.gap.upstream <= position <= site.gap.downstream
   claim if is_in_sight(field, site) { is_unhatched(field, site, position) }
 
   cell = Cell { column: site.cell.column, row: (position - field.grid.origin).floor_div(100) }
@@ -86,25 +94,6 @@ pub fn find(field: Field, slow: Speed, jam: Region) -> Cause {
   }
 }
 
-// The road between two neighboring working sensors. An end is none if there's no sensor that way.
-data Gap { upstream: Position?, downstream: Position? }
-
-fn Gap.encloses(self, inner: Gap) -> Bool {
-  (before, after) = (Int.min_value(), Int.max_value())
-  (@upstream else before) <= (inner.upstream else before)
-    and (inner.downstream else after) <= (@downstream else after)
-}
-
-fn Gap.has_hatching(self, field: Field, column: Int) -> Bool {
-  first_row = @upstream.map(position => field.grid.row_at(position)) else 0
-  last_row = @downstream.map(position => field.grid.row_at(position)) else (field.grid.rows - 1)
-  for row in first_row..=last_row {
-    if field.is_hatched(Cell { column, row }) { return true }
-  }
-
-  false
-}
-
 // How long the head stood, and for how much of that none of its gap was hatched. A head that moves
 // behind hatching seems to stand just short of it.
 data Stay { gap: Gap, seconds: Int, seen_seconds: Int }
@@ -112,7 +101,7 @@ data Stay { gap: Gap, seconds: Int, seen_seconds: Int }
 fn typical_head(field: Field, slow: Speed, heads: [Cell], gap: Gap) -> Cell {
   claim heads.has(result)
 
-  longest = heads.filter(head => sensors_around(field, slow, head) == gap)
+  longest = heads.filter(head => gap_around(field, slow, head) == gap)
   median_row = longest.map(head => head.row).sorted()[longest.size / 2]
   typical = longest.filter(head => head.row == median_row)
   typical[typical.size / 2]
@@ -122,10 +111,10 @@ fn typical_head(field: Field, slow: Speed, heads: [Cell], gap: Gap) -> Cell {
 // same place. Of the gaps around the place, the one that was seen for longest is returned, so that
 // a glimpse of a head isn't enough to blame road that was mostly hatched.
 fn longest_stay(field: Field, slow: Speed, heads: [Cell]) -> Stay? {
-  stays = heads.group_by(head => sensors_around(field, slow, head)).map((gap, cells) => Stay {
+  stays = heads.group_by(head => gap_around(field, slow, head)).map((gap, cells) => Stay {
     gap,
     seconds: standing_seconds(cells),
-    seen_seconds: standing_seconds(cells.filter(head => not gap.has_hatching(field, head.column))),
+    seen_seconds: standing_seconds(cells.filter(head => is_in_view(field, gap, head))),
   })
 
   places = stays.map(inner => stays.filter(stay => stay.gap.encloses(inner.gap)))
@@ -148,36 +137,53 @@ fn standing_seconds(heads: [Cell]) -> Int {
 }
 
 // The jam ends between the middles of its head and of the cell ahead. If there's a sensor in that
-// stretch, its own speed says which side of it.
-fn sensors_around(field: Field, slow: Speed, head: Cell) -> Gap {
+// stretch, its own speed says which side of it. If no sensor is working on one side, the gap ends
+// just off the map there.
+fn gap_around(field: Field, slow: Speed, head: Cell) -> Gap {
+  grid = field.grid
   working = field.columns[head.column].working
-  inside = field.grid.middle_position(head.row)
-  outside = field.grid.middle_position(head.row + 1)
+  inside = grid.middle_position(head.row)
+  outside = grid.middle_position(head.row + 1)
   queued = working.last_where(spot => inside < spot.position < outside and spot.speed < slow)
   front: Int = queued?.position else inside
 
-  positions = working.map(spot => spot.position)
+  positions = working.map(spot => Int(spot.position))
   Gap {
-    upstream: positions.filter(each => each <= front).max(),
-    downstream: positions.filter(each => each > front).min(),
+    upstream: positions.filter(each => each <= front).max() else grid.origin - 1,
+    downstream: positions.filter(each => each > front).min() else grid.position(grid.rows),
   }
 }
 
-// Speeds between two sensors are interpolated, so the real head could be anywhere between them.
-// If any of that road is hatched, nothing is blamed, even though the jam seems to end before it.
-fn site_of(field: Field, slow: Speed, head: Cell) -> Site? {
-  claim if result is some(site) { site.cell == head and is_in_sight(field, site) }
+// Whether the head and all of its gap are unhatched. Road that's off the map isn't hatched.
+fn is_in_view(field: Field, gap: Gap, head: Cell) -> Bool {
+  claim if result { field.at(head) is not none }
+  claim if result
+      and field.grid.has_position(gap.upstream)
+      and field.grid.has_position(gap.downstream) {
+    has_no_hatching(field, gap, head.column)
+  }
 
-  gap = sensors_around(field, slow, head)
-  (upstream, downstream) = (try gap.upstream, try gap.downstream)
-  first_row = min(field.grid.row_at(upstream), head.row)
-  for row in first_row..field.grid.row_at(downstream) + 1 {
+  grid = field.grid
+  first_row = max(grid.row_at(gap.upstream), 0)
+  last_row = min(grid.row_at(gap.downstream), grid.rows - 1)
+  for row in first_row..last_row + 1 {
     invariant every cell: Cell {
       if cell.column == head.column and first_row <= cell.row < row { field.at(cell) is not none }
     }
 
-    if field.at(Cell { column: head.column, row }) is none { return none }
+    if field.at(Cell { column: head.column, row }) is none { return false }
   }
 
-  Site { cell: head, upstream, downstream }
+  field.at(head) is not none  // Its cell can be just short of the gap.
+}
+
+// Speeds between two sensors are interpolated, so the real head could be anywhere between them.
+// If any of that road is hatched, nothing is blamed, even though the jam seems to end before it.
+// Nor is a gap that runs off the map, since it lacks a sensor at one end.
+fn site_of(field: Field, slow: Speed, head: Cell) -> Site? {
+  claim if result is some(site) { site.cell == head and is_in_sight(field, site) }
+
+  (gap, grid) = (gap_around(field, slow, head), field.grid)
+  is_on_map = grid.origin <= gap.upstream and gap.downstream < grid.position(grid.rows)
+  if is_on_map and is_in_view(field, gap, head) { Site { cell: head, gap } } else { none }
 }

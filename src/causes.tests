@@ -14,8 +14,10 @@ test "the bottleneck is where the head stood, and not the farthest that it reach
     "...#############...",
     ".....#############.",
   ])
-  expect cause_in(map)
-    == :bottleneck(Site { cell: Cell { column: 8, row: 2 }, upstream: 250, downstream: 350 })
+  expect cause_in(map) == :bottleneck(Site {
+    cell: Cell { column: 8, row: 2 },
+    gap: Gap { upstream: 250, downstream: 350 },
+  })
 }
 
 test "a head that stands against hatching or the map's edge has no bottleneck" {
@@ -25,8 +27,11 @@ test "a head that stands against hatching or the map's edge has no bottleneck" {
 
 test "a wave that never stands is traced to where it began, if that was seen" {
   wave: List<Text> = [".####.......", "....####....", ".......#####"]
-  expect cause_in(sketch(["............"] + wave))
-    == :passing_wave(Site { cell: Cell { column: 1, row: 2 }, upstream: 250, downstream: 350 })
+  expect cause_in(sketch(["............"] + wave)) == :passing_wave(Site {
+    cell: Cell { column: 1, row: 2 },
+    gap: Gap { upstream: 250, downstream: 350 },
+  })
+
   expect cause_in(sketch(["????????????"] + wave)) == :began_unseen
   expect cause_in(sketch(["..........."] + wave.map(line => Text(line[1..])))) == :began_unseen
 }
@@ -37,7 +42,7 @@ test "a jam that fades out before a hatched stretch may still come from inside i
   sensors = [sensor(0, 60, _ => 35), sensor(4000, 60, _ => 80)]
   expect cause_in(field.fill(sensors, area, 1000)) is :hidden(Cell { row: 3, .. })
   expect cause_in(field.fill(sensors, area, 2000))
-    is :bottleneck(Site { upstream: 0, downstream: 4000, .. })
+    is :bottleneck(Site { gap: Gap { upstream: 0, downstream: 4000 }, .. })
 }
 
 test "a wave that crosses a wide gap isn't standing in it" {
@@ -54,7 +59,7 @@ test "a bottleneck is beyond the last slow sensor, even if that's only just slow
     ((position, speed)) => sensor(position, 60, _ => speed)
   )
   expect cause_in(field.fill(sensors, area, 1000))
-    is :bottleneck(Site { upstream: 2000, downstream: 2600, .. })
+    is :bottleneck(Site { gap: Gap { upstream: 2000, downstream: 2600 }, .. })
 }
 
 test "a standing queue is traced to the gap where traffic stops being slow" (seed: u64) {
@@ -72,7 +77,7 @@ test "a standing queue is traced to the gap where traffic stops being slow" (see
     grid.Grid { start: 0, origin: -300, columns: 20, rows: 44 },
     1000,
   )
-  expect cause_in(map).site().map(site => (site.upstream, site.downstream))
+  expect cause_in(map).site().map(site => (site.gap.upstream, site.gap.downstream))
     == (posts[last_slow], posts[last_slow + 1])
 }
 
@@ -83,7 +88,8 @@ test "a bottleneck is still found if the sensor after it drops out halfway" {
     if (1 <= i <= 5 and 5 <= now < 35) or (1 <= i <= 2 and 5 <= now < 55) { 10 } else { 80 }
   }))
 
-  expect cause_in(field.fill(sensors, area, 1000)) is :bottleneck(Site { upstream: 2500, .. })
+  expect cause_in(field.fill(sensors, area, 1000))
+    is :bottleneck(Site { gap: Gap { upstream: 2500, .. }, .. })
 }
 
 test "an outage that hatches nothing only widens the gap that's blamed" (seed: u64) {
@@ -99,8 +105,8 @@ test "an outage that hatches nothing only widens the gap that's blamed" (seed: u
   }))
 
   expect cause_in(field.fill(sensors, area, 1000)) is :bottleneck(site)
-    and (site.upstream == 2500 or (broken == 5 and site.upstream == 2000))
-    and (site.downstream == 3000 or (broken == 6 and site.downstream == 3500))
+    and (site.gap.upstream == 2500 or (broken == 5 and site.gap.upstream == 2000))
+    and (site.gap.downstream == 3000 or (broken == 6 and site.gap.downstream == 3500))
 }
 
 test "a glimpse through hatching doesn't make a bottleneck" {
@@ -136,7 +142,7 @@ test "only the time when its gap was unhatched makes a bottleneck" (seed: u64) {
   if watched + widened < 10 or hatched > max(watched, widened) {
     expect cause is :hidden(_)
   } else if hatched < max(watched, widened) {
-    expect cause is :bottleneck(Site { upstream: 250, .. })
+    expect cause is :bottleneck(Site { gap: Gap { upstream: 250, .. }, .. })
   }
 }
 
@@ -155,9 +161,9 @@ test "a wave that passes for a bottleneck still does without its time behind hat
   for jam in regions.ranked_jams(map, usual) {
     if find(map, usual.slow, jam) is not :bottleneck(_) { continue }
     seen = jam.heads().filter(head => {
-      gap = sensors_around(map, usual.slow, head)
+      gap = gap_around(map, usual.slow, head)
       rows = map.columns[head.column].rows
-      not rows[(gap.upstream else 0) / 100..(gap.downstream else posts[4]) / 100 + 1].has(none)
+      not rows[max(gap.upstream, 0) / 100..min(gap.downstream, posts[4]) / 100 + 1].has(none)
     })
 
     expect find(map, usual.slow, Region { ..jam, cells: seen }) is :bottleneck(_) | :hidden(_)

@@ -2,7 +2,8 @@
 import ./clock { day }
 import ./field
 import ./grid { Grid }
-import ./places { Episode, Gap, Place }
+import ./places { Episode, Place }
+import ./road { Gap }
 import ./study { Study }
 import ./traffic
 

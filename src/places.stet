@@ -1,22 +1,12 @@
 // Gathers the jams at the places that caused them, and ranks those places by delay.
 import ./causes { Site }
-import ./road { Position }
+import ./road { Gap }
 import ./study { Study }
-
-// The road between two sensors.
-pub data Gap { upstream: Position, downstream: Position }
-
-fn Gap.encloses(self, inner: Gap) -> Bool {
-  @upstream <= inner.upstream and inner.downstream <= @downstream
-}
 
 // A jam, without its cells. It has no site if its cause wasn't seen.
 pub data Episode { site: Site?, start: Int, seconds: Int, delay: Int }
 
-fn Episode.gap(self) -> Gap? {
-  site = try @site
-  Gap { upstream: site.upstream, downstream: site.downstream }
-}
+fn Episode.gap(self) -> Gap? { @site?.gap }
 
 pub fn total_delay(jams: [Episode]) -> Int { jams.sum(jam => jam.delay) }
 
@@ -59,8 +49,8 @@ spec fn Ranking.blames_within_gaps(self) -> Bool {
   every place in @places {
     every jam in place.jams {
       jam.site is some(site)
-        and site.upstream <= place.gap.upstream
-        and place.gap.downstream <= site.downstream
+        and site.gap.upstream <= place.gap.upstream
+        and place.gap.downstream <= site.gap.downstream
     }
   } and every jam in @unseen { jam.site is none }
 }

@@ -2,7 +2,7 @@ import ./grid { Cell }
 
 // A jam between two posts. Its start tells it from the others, and so does its site's column.
 fn jam_at(start: Int, upstream: Int, downstream: Int, delay: Int) -> Episode {
-  site = Site { cell: Cell { column: start, row: 0 }, upstream, downstream }
+  site = Site { cell: Cell { column: start, row: 0 }, gap: Gap { upstream, downstream } }
   Episode { site, start, seconds: 300, delay }
 }
 
@@ -11,7 +11,7 @@ fn ranked(jams: [(Int, Int, Int)]) -> List<Place> {
 }
 
 fn totals(places: [Place]) -> List<(Int, Int, Int)> {
-  places.map(place => (Int(place.gap.upstream), Int(place.gap.downstream), place.delay()))
+  places.map(place => (place.gap.upstream, place.gap.downstream, place.delay()))
 }
 
 test "a daily queue outranks a crash that's worse than any one day of it" {
@@ -49,7 +49,7 @@ test "the places are those that a plain search of the gaps finds" (drawn: List<D
   // These are in the order that traffic passes them.
   var gaps = List<(Int, Int)>()
   for jam in jams {
-    if jam.site is some(site) { gaps.push_unique((site.upstream, site.downstream)) }
+    if jam.site is some(site) { gaps.push_unique((site.gap.upstream, site.gap.downstream)) }
   }
 
   gaps.sort()
@@ -62,10 +62,10 @@ test "the places are those that a plain search of the gaps finds" (drawn: List<D
     var home = -1, most = -1
     for index, (upstream, downstream) in narrowest {
       own = jams.filter(
-        each => each.site?.upstream == upstream and each.site?.downstream == downstream
+        each => each.site?.gap.upstream == upstream and each.site?.gap.downstream == downstream
       )
       cost = own.sum(each => each.delay)
-      if site.upstream <= upstream and downstream <= site.downstream and cost > most {
+      if site.gap.upstream <= upstream and downstream <= site.gap.downstream and cost > most {
         home = index
         most = cost
       }

@@ -136,7 +136,7 @@ fn cause(study: Study, jam: Jam) -> Text {
 
 fn whereabouts(study: Study, site: Site) -> Text {
   sensors = study.sensors.filter_map(
-    sensor => if sensor.position == site.upstream or sensor.position == site.downstream {
+    sensor => if sensor.position == site.gap.upstream or sensor.position == site.gap.downstream {
       sensor.name
     } else {
       none

@@ -6,6 +6,13 @@ const max_post_km = 10_000  // No expressway is this long.
 // a position is its post negated, so no other module needs to know which way the road runs.
 pub type Position = Int where -1000 * max_post_km <= it <= 1000 * max_post_km
 
+// The road between two positions, which are usually those of neighboring sensors.
+pub data Gap { upstream: Int, downstream: Int }
+
+pub fn Gap.encloses(self, inner: Gap) -> Bool {
+  @upstream <= inner.upstream and inner.downstream <= @downstream
+}
+
 // How the kilometer posts change as traffic passes them.
 pub table Direction | sign: Int {
   increasing        | 1

@@ -1,11 +1,11 @@
 // Runs the whole analysis, from readings to findings.
 import ./blockages { Blockage }
 import ./causes { Cause, Site }
-import ./interchanges { Interchange }
 import ./clock { Time }
 import ./field { Field }
 import ./grid { Cell, Grid }
 import ./input { BadInput }
+import ./interchanges { Interchange }
 import ./journeys { Journey }
 import ./regions { Region, Thresholds, is_lasting, is_whole_region }
 import ./road { Position }
@@ -75,8 +75,8 @@ spec fn blames_only_what_was_seen(jam: Jam, speeds: Field, sensors: [Screened]) 
   time = speeds.grid.exact_middle_time(site.cell.column)
   jam.region.cells.has(site.cell)
     and causes.is_in_sight(speeds, site)
-    and field.has_working_sensor(sensors, time, site.upstream)
-    and field.has_working_sensor(sensors, time, site.downstream)
+    and field.has_working_sensor(sensors, time, site.gap.upstream)
+    and field.has_working_sensor(sensors, time, site.gap.downstream)
 }
 
 // The map reaches every sensor, and every trusted reading that begins in the chosen period.
@@ -153,7 +153,7 @@ fn examine(speeds: Field, thresholds: Thresholds, region: Region) -> Jam {
 }
 
 spec fn is_in_gap(position: Int, site: Site) -> Bool {
-  site.upstream <= position <= site.downstream
+  site.gap.upstream <= position <= site.gap.downstream
 }
 
 spec fn Study.distance(self, site: Site, position: Int) -> Int {
@@ -190,7 +190,7 @@ pub fn Study.interchange_at(self, site: Site) -> Interchange? {
   }
 
   post = site.estimate(@field.grid)
-  in_gap = @interchanges.filter(each => site.upstream <= each.position <= site.downstream)
+  in_gap = @interchanges.filter(each => site.gap.upstream <= each.position <= site.gap.downstream)
   if interchanges.nearest(in_gap, post) is some(found) {
     proof causes.gap_is_unhatched(@field, site, found.position)
     return found

@@ -21,7 +21,7 @@ test "the causes that the simulation planted are found" {
   expect sites.map(site => study.interchange_at(site)?.name else "the crash")
     == ["望海桥 Wanghai", "the crash", "石门桥 Shimen", "石门桥 Shimen"]
   for rank, planted in [17_600, 23_400, 6200, 6200] {
-    expect sites[rank].upstream < planted < sites[rank].downstream
+    expect sites[rank].gap.upstream < planted < sites[rank].gap.downstream
     expect (study.field.grid.middle_position(sites[rank].cell.row) - planted).abs() <= 200
   }
 }
@@ -35,7 +35,7 @@ test "a bottleneck isn't blamed when the sensors after it are stuck" {
 
   study = analyze(readings, [], Settings { thresholds: usual, reach: 1000 })
   expect study.jams[0].cause is :hidden(_)
-  expect study.jams.filter_map(jam => jam.cause.site()?.upstream) == [23_100, 5900, 5900]
+  expect study.jams.filter_map(jam => jam.cause.site()?.gap.upstream) == [23_100, 5900, 5900]
 }
 
 // Counts the posts in a file's second column from the other end of the road.
@@ -177,7 +177,7 @@ test "a jam has the name that a walk from its post finds" (seed: u64) {
 
   for site in study.jams.filter_map(jam => jam.cause.site()) {
     rows = study.field.columns[site.cell.column].rows
-    in_gap = posts.filter(at => site.upstream <= at <= site.downstream)
+    in_gap = posts.filter(at => site.gap.upstream <= at <= site.gap.downstream)
     seen = posts.filter(at => 0 <= at <= end and rows[at / 100] is not none)
     post = site.estimate(study.field.grid)
     expected = walk_from(post, end, Map.of(in_gap, at => (at, "I{at}")))
