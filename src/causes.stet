@@ -80,23 +80,61 @@ pub fn find(field: Field, slow: Speed, jam: Region) -> Cause {
   claim if result.site() is some(site) { jam.cells.has(site.cell) and is_in_sight(field, site) }
 
   heads = jam.heads()
-  if longest_stay(field, slow, heads) is some(stay) {
-    head = typical_head(field, slow, heads, stay.gap)
-    if stay.seen_seconds < min_standing_seconds { return :hidden(head) }
-    return if site_of(field, slow, head) is some(site) { :bottleneck(site) } else { :hidden(head) }
+  stays = stays_at_main_place(field, slow, heads)
+  if stays.sum(stay => stay.seconds) < min_standing_seconds {
+    return wave_from(field, slow, heads[0])
   }
 
-  was_in_sight = field.at(heads[0].moved(-1, 0)) is not none
-  if was_in_sight and site_of(field, slow, heads[0]) is some(site) {
+  // The gap where the head stayed longest is blamed, so that a glimpse of a head isn't enough to
+  // blame road that was mostly hatched.
+  longest = stays.max_by(stay => stay.seconds) else panic("the head stood somewhere")
+  head = typical_head(field, slow, heads, longest.gap)
+
+  // A head that moves behind hatching seems to stand just short of it, so that time is no proof.
+  was_seen_standing = stays.sum(stay => stay.seen_seconds) >= min_standing_seconds
+  if was_seen_standing and site_of(field, slow, head) is some(site) {
+    :bottleneck(site)
+  } else {
+    :hidden(head)
+  }
+}
+
+// The cause of a jam whose head never stood still.
+fn wave_from(field: Field, slow: Speed, first_head: Cell) -> Cause {
+  claim if result.site() is some(site) { site.cell == first_head and is_in_sight(field, site) }
+
+  was_in_sight = field.at(first_head.moved(-1, 0)) is not none
+  if was_in_sight and site_of(field, slow, first_head) is some(site) {
     :passing_wave(site)
   } else {
     :began_unseen
   }
 }
 
-// How long the head stood, and for how much of that none of its gap was hatched. A head that moves
-// behind hatching seems to stand just short of it.
+// How long the head stood in one gap, and for how much of that time none of the gap was hatched.
 data Stay { gap: Gap, seconds: Int, seen_seconds: Int }
+
+// The stays at the place where the head stood longest. While a sensor is out, a head that hasn't
+// moved is in a wider gap, so a place has the stays of one gap and of all that enclose it.
+fn stays_at_main_place(field: Field, slow: Speed, heads: [Cell]) -> List<Stay> {
+  stays = heads.group_by(head => gap_around(field, slow, head)).map((gap, cells) => Stay {
+    gap,
+    seconds: standing_seconds(cells),
+    seen_seconds: standing_seconds(cells.filter(head => is_in_view(field, gap, head))),
+  })
+
+  places = stays.map(inner => stays.filter(stay => stay.gap.encloses(inner.gap)))
+  places.max_by(place => place.sum(stay => stay.seconds)) else panic("a jam has a head")
+}
+
+// Even a head that never stops spends a while in a wide gap. So the time that a jam's wave needs to
+// cross the rows that these heads span doesn't count.
+fn standing_seconds(heads: [Cell]) -> Int {
+  rows = heads.map(head => head.row)
+  (some(lowest), some(highest)) = (rows.min(), rows.max()) else return 0
+  crossing_seconds = field.wave_seconds((highest - lowest) * cell_meters, jam_wave_kmh.abs())
+  max(heads.size * cell_seconds - crossing_seconds, 0)
+}
 
 fn typical_head(field: Field, slow: Speed, heads: [Cell], gap: Gap) -> Cell {
   claim heads.has(result)
@@ -105,35 +143,6 @@ fn typical_head(field: Field, slow: Speed, heads: [Cell], gap: Gap) -> Cell {
   median_row = longest.map(head => head.row).sorted()[longest.size / 2]
   typical = longest.filter(head => head.row == median_row)
   typical[typical.size / 2]
-}
-
-// While a sensor is out, a head that hasn't moved is in a wider gap, so that time counts for the
-// same place. Of the gaps around the place, the one that was seen for longest is returned, so that
-// a glimpse of a head isn't enough to blame road that was mostly hatched.
-fn longest_stay(field: Field, slow: Speed, heads: [Cell]) -> Stay? {
-  stays = heads.group_by(head => gap_around(field, slow, head)).map((gap, cells) => Stay {
-    gap,
-    seconds: standing_seconds(cells),
-    seen_seconds: standing_seconds(cells.filter(head => is_in_view(field, gap, head))),
-  })
-
-  places = stays.map(inner => stays.filter(stay => stay.gap.encloses(inner.gap)))
-  longest = try places.max_by(place => place.sum(stay => stay.seconds))
-  seconds = longest.sum(stay => stay.seconds)
-  if seconds < min_standing_seconds { return none }
-  Stay {
-    gap: (try longest.max_by(stay => stay.seconds)).gap,
-    seconds,
-    seen_seconds: longest.sum(stay => stay.seen_seconds),
-  }
-}
-
-// Even a head that never stops spends a while in a wide gap, so that time doesn't count.
-fn standing_seconds(heads: [Cell]) -> Int {
-  rows = heads.map(head => head.row)
-  (some(lowest), some(highest)) = (rows.min(), rows.max()) else return 0
-  crossing_seconds = field.wave_seconds((lowest - highest) * cell_meters, jam_wave_kmh)
-  max(heads.size * cell_seconds - crossing_seconds, 0)
 }
 
 // The jam ends between the middles of its head and of the cell ahead. If there's a sensor in that

@@ -12,6 +12,7 @@ import ./screening { Screened }
 import ./sensors { Speed, kmh }
 import ./traffic { Traffic }
 
+// A wave that travels upstream has a negative speed.
 const free_wave_kmh = 70
 pub const jam_wave_kmh = -15
 
