@@ -2,6 +2,7 @@
 import csv
 import ./clock
 import ./days { Day }
+import ./naming
 import ./places { Episode, Place }
 import ./report
 import ./study { Study }
@@ -10,7 +11,7 @@ pub fn text(study: Study, title: Str) -> Text {
   ranking = places.in_study(study)
   var lines = List<Text>()
   for index, place in ranking.places {
-    lines += ["", "{index + 1}. {name(study, place)}: {cost(study, place.delay())}"]
+    lines += ["", "{index + 1}. {naming.place_name(study, place)}: {cost(study, place.delay())}"]
     for line in details(study, place) { lines.push("   {line}") }
   }
 
@@ -30,7 +31,7 @@ pub fn spreadsheet(study: Study) -> Text {
     history = days.history(study, place)
     labels: List<Text> = [
       "{index + 1}",
-      name(study, place),
+      naming.place_name(study, place),
       upstream,
       downstream,
       history.kind().description,
@@ -39,7 +40,7 @@ pub fn spreadsheet(study: Study) -> Text {
   }
 
   if not ranking.unseen.is_empty() {
-    labels: List<Text> = ["", "Cause not seen", "", "", ""]
+    labels: List<Text> = ["", naming.cause_not_seen, "", "", ""]
     delays = days.daily_delays(ranking.unseen)
     daily = dates.map(midnight => delays.get(midnight).map(report.hours_to_a_tenth) else "")
     sheet.write_row(labels + totals(ranking.unseen) + daily)
@@ -59,8 +60,6 @@ fn cell_of(day: Day) -> Text {
     :unwatched => ""
   }
 }
-
-pub fn name(study: Study, place: Place) -> Text { report.place(study, place.worst_site()) }
 
 pub fn sensor_names(study: Study, place: Place) -> (Text, Text) {
   (study.sensor_at(place.gap.upstream).name, study.sensor_at(place.gap.downstream).name)
@@ -87,7 +86,7 @@ fn details(study: Study, place: Place) -> List<Text> {
 
 pub fn unseen(study: Study, jams: [Episode]) -> Text? {
   if jams.is_empty() { return none }
-  "Cause not seen: {cost(study, places.total_delay(jams))}, in {jams.size.with_noun("jam", "jams")}"
+  "{naming.cause_not_seen}: {cost(study, places.total_delay(jams))}, in {jams.size.with_noun("jam", "jams")}"
 }
 
 pub fn cost(study: Study, delay: Int) -> Text {

@@ -4,7 +4,7 @@ import ./clock { minute }
 import ./field { Field, jam_wave_kmh }
 import ./grid { Cell, Grid, cell_meters, cell_seconds }
 import ./regions { Region }
-import ./road { Gap, Position }
+import ./road { Gap }
 import ./sensors { Speed }
 
 const min_standing_seconds = 5 * minute
@@ -58,22 +58,6 @@ spec fn has_no_hatching(field: Field, gap: Gap, column: Int) -> Bool {
     is_between = gap.upstream < begins + cell_meters and begins <= gap.downstream
     if cell.column == column and is_between { field.at(cell) is not none }
   }
-}
-
-// The cell that holds the position has a speed at the site's time.
-pub spec fn is_unhatched(field: Field, site: Site, position: Position) -> Bool {
-  row = (position - field.grid.origin).floor_div(100)
-  field.columns.get(site.cell.column) is some(snapshot)
-    and 0 <= row < snapshot.rows.size
-    and snapshot.rows[row] is not none
-}
-
-pub proof fn gap_is_unhatched(field: Field, site: Site, position: Position) {
-  require site.gap.upstream <= position <= site.gap.downstream
-  claim if is_in_sight(field, site) { is_unhatched(field, site, position) }
-
-  cell = Cell { column: site.cell.column, row: (position - field.grid.origin).floor_div(100) }
-  prove if is_in_sight(field, site) { field.at(cell) is not none }
 }
 
 pub fn find(field: Field, slow: Speed, jam: Region) -> Cause {

@@ -1,5 +1,6 @@
 import random
 import ./field { Spot }
+import ./road { Position }
 import ./testing/default_thresholds { usual }
 import ./testing/screened_sensors { sensor }
 import ./testing/sketched_maps { only_jam, sketch }

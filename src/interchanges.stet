@@ -19,11 +19,6 @@ pub fn parse(text: Str, direction: Direction) -> List<Interchange> {
   interchanges.sorted_by(interchange => interchange.position)
 }
 
-// A tie goes to the one that traffic passes first.
-pub fn nearest(interchanges: [Interchange], position: Int) -> Interchange? {
-  interchanges.min_by(each => ((each.position - position).abs(), each.position))
-}
-
 expect parse("name,km\n四惠桥,K1+200\nAirport,9\n", :decreasing) == [
   Interchange { name: "Airport", position: -9000 },
   Interchange { name: "四惠桥", position: -1200 },

@@ -5,6 +5,7 @@ import ./causes { Site }
 import ./clock { hour, minute }
 import ./grid { Cell }
 import ./journeys { Journey }
+import ./naming
 import ./road
 import ./screening { Screened }
 import ./study { Jam, Study }
@@ -13,7 +14,7 @@ import ./tails { Leg, Tail }
 pub fn text(study: Study, title: Str) -> Text {
   var lines = List<Text>()
   for index, jam in study.jams {
-    lines += ["", "{index + 1}. {headline(study, jam)}: {vehicle_hours(jam.region.delay)}"]
+    lines += ["", "{index + 1}. {naming.jam_name(study, jam)}: {vehicle_hours(jam.region.delay)}"]
     for line in details(study, jam) { lines.push("   {line}") }
   }
 
@@ -101,18 +102,6 @@ pub fn vehicle_hours(delay: Int) -> Text {
 }
 
 pub fn hours_to_a_tenth(delay: Int) -> Text { (F64(delay) / F64(hour)).to_fixed(1) }
-
-pub fn headline(study: Study, jam: Jam) -> Text {
-  match jam.cause {
-    :bottleneck(site) => place(study, site)
-    :passing_wave(site) => "Wave from {place(study, site)}"
-    :hidden(_) | :began_unseen => "Cause not seen"
-  }
-}
-
-pub fn place(study: Study, site: Site) -> Text {
-  study.interchange_at(site)?.name else road.post(site.estimate(study.field.grid))
-}
 
 fn post_of(study: Study, cell: Cell) -> Text {
   road.post(study.field.grid.middle_position(cell.row))

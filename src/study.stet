@@ -1,6 +1,6 @@
 // Runs the whole analysis, from readings to findings.
 import ./blockages { Blockage }
-import ./causes { Cause, Site }
+import ./causes { Cause }
 import ./clock { Time }
 import ./field { Field }
 import ./grid { Cell, Grid }
@@ -8,7 +8,7 @@ import ./input { BadInput }
 import ./interchanges { Interchange }
 import ./journeys { Journey }
 import ./regions { Region, Thresholds, is_lasting, is_whole_region }
-import ./road { Position }
+import ./road
 import ./screening { Screened }
 import ./sensors { Sensor, in_road_order, in_time_order }
 import ./tails { Tail }
@@ -150,63 +150,6 @@ fn examine(speeds: Field, thresholds: Thresholds, region: Region) -> Jam {
     tail: tails.trace(speeds, thresholds.free, region),
     worst_crossing: journeys.worst_crossing(speeds, thresholds.free, region),
   }
-}
-
-spec fn is_in_gap(position: Int, site: Site) -> Bool {
-  site.gap.upstream <= position <= site.gap.downstream
-}
-
-spec fn Study.distance(self, site: Site, position: Int) -> Int {
-  (position - site.estimate(@field.grid)).abs()
-}
-
-spec fn Study.could_name(self, site: Site, position: Position) -> Bool {
-  if @interchanges.any(each => is_in_gap(each.position, site)) { return is_in_gap(position, site) }
-  @distance(site, position) <= @settings.near
-    and @sensors.first() is some(first)
-    and @sensors.last() is some(last)
-    and first.position <= position <= last.position
-    and causes.is_unhatched(@field, site, position)
-}
-
-// The interchange that a jam is named for. One in its gap wins, however near the others are.
-pub fn Study.interchange_at(self, site: Site) -> Interchange? {
-  claim if result is some(found) {
-    @interchanges.has(found) and @could_name(site, found.position)
-  }
-
-  claim every other in @interchanges {
-    if @could_name(site, other.position) {
-      result is some(found)
-        and (@distance(site, found.position), found.position)
-          <= (@distance(site, other.position), other.position)
-    }
-  }
-
-  // Nobody is sent to an interchange that's too far away, or that no sensor could see.
-  claim if result is some(found) and causes.is_in_sight(@field, site) {
-    causes.is_unhatched(@field, site, found.position)
-      and (is_in_gap(found.position, site) or 0 < @distance(site, found.position) <= @settings.near)
-  }
-
-  post = site.estimate(@field.grid)
-  in_gap = @interchanges.filter(each => site.gap.upstream <= each.position <= site.gap.downstream)
-  if interchanges.nearest(in_gap, post) is some(found) {
-    proof causes.gap_is_unhatched(@field, site, found.position)
-    return found
-  }
-
-  nearby = @interchanges.filter(
-    each => (each.position - post).abs() <= @settings.near
-      and @sees(each.position, site.cell.column)
-  )
-  interchanges.nearest(nearby, post)
-}
-
-// Road that's hatched, or beyond the first and last sensors, can't be blamed.
-fn Study.sees(self, position: Position, column: Int) -> Bool {
-  @sensors[0].position <= position <= @sensors[@sensors.size - 1].position
-    and @field.at(Cell { column, row: @field.grid.row_at(position) }) is not none
 }
 
 // Takes a position that came from one of the sensors, as those of a site do.

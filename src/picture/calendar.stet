@@ -5,6 +5,7 @@ import unicode
 import ../bottlenecks
 import ../clock
 import ../days { Day, History }
+import ../naming
 import ../places { Place, Ranking }
 import ../report
 import ../study { Study }
@@ -159,7 +160,7 @@ fn day_labels(layout: Layout) -> List<Html> {
 
 fn labels(study: Study, rank: Int, place: Place, history: History) -> Html {
   (upstream, downstream) = bottlenecks.sensor_names(study, place)
-  name = bottlenecks.name(study, place)
+  name = naming.place_name(study, place)
   (start, end) = (margin + 34.0, left - 16.0)
   """
     {overlay.badge(rank, margin + 12.0, day_height / 2.0)}

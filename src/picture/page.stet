@@ -1,6 +1,7 @@
 // Lays out the whole SVG.
 import markup
 import unicode
+import ../naming
 import ../report
 import ../study { Jam, Study }
 import ./axes
@@ -74,7 +75,7 @@ fn card(study: Study, index: Int, jam: Jam) -> Html {
   """
     <g transform='translate(0 {plot.top + card_height * F64(index)})'>
     {overlay.badge(index + 1, -20.0, 11.0)}
-    <text class='name' y='16'>{unicode.truncate(report.headline(study, jam), 28)}</text>
+    <text class='name' y='16'>{unicode.truncate(naming.jam_name(study, jam), 28)}</text>
     <text class='name' x='{card_width}' y='16' text-anchor='end'>{report.vehicle_hours(jam.region.delay)}</text>
     <rect y='24' width='{card_width}' height='6' fill='#eceef0'/>
     <rect y='24' width='{(share * card_width).round_to(1)}' height='6' fill='#b32430'/>
