@@ -6,16 +6,22 @@ import ./naming
 import ./places { Episode, Place }
 import ./report
 import ./study { Study }
+import ./wording/amounts
+import ./wording/sensor_labels
+import ./wording/summary
 
 pub fn text(study: Study, title: Str) -> Text {
   ranking = places.in_study(study)
   var lines = List<Text>()
   for index, place in ranking.places {
-    lines += ["", "{index + 1}. {naming.place_name(study, place)}: {cost(study, place.delay())}"]
+    lines += [
+      "",
+      "{index + 1}. {naming.place_name(study, place)}: {amounts.delay_and_share(study, place.delay())}",
+    ]
     for line in details(study, place) { lines.push("   {line}") }
   }
 
-  if unseen(study, ranking.unseen) is some(line) { lines += ["", line] }
+  if summary.unseen_causes(study, ranking.unseen) is some(line) { lines += ["", line] }
   report.around(lines, study, title)
 }
 
@@ -27,7 +33,7 @@ pub fn spreadsheet(study: Study) -> Text {
   sheet.write_row(header + dates.map(clock.date))
 
   for index, place in ranking.places {
-    (upstream, downstream) = sensor_names(study, place)
+    (upstream, downstream) = sensor_labels.at_ends(study, place.gap)
     history = days.history(study, place)
     labels: List<Text> = [
       "{index + 1}",
@@ -42,7 +48,7 @@ pub fn spreadsheet(study: Study) -> Text {
   if not ranking.unseen.is_empty() {
     labels: List<Text> = ["", naming.cause_not_seen, "", "", ""]
     delays = days.daily_delays(ranking.unseen)
-    daily = dates.map(midnight => delays.get(midnight).map(report.hours_to_a_tenth) else "")
+    daily = dates.map(midnight => delays.get(midnight).map(amounts.hours_to_a_tenth) else "")
     sheet.write_row(labels + totals(ranking.unseen) + daily)
   }
 
@@ -50,23 +56,19 @@ pub fn spreadsheet(study: Study) -> Text {
 }
 
 fn totals(jams: [Episode]) -> List<Text> {
-  ["{jams.size}", report.hours_to_a_tenth(places.total_delay(jams))]
+  ["{jams.size}", amounts.hours_to_a_tenth(places.total_delay(jams))]
 }
 
 fn cell_of(day: Day) -> Text {
   match day {
-    :jammed(delay) => report.hours_to_a_tenth(delay)
+    :jammed(delay) => amounts.hours_to_a_tenth(delay)
     :clear => "0.0"
     :unwatched => ""
   }
 }
 
-pub fn sensor_names(study: Study, place: Place) -> (Text, Text) {
-  (study.sensor_at(place.gap.upstream).name, study.sensor_at(place.gap.downstream).name)
-}
-
 fn details(study: Study, place: Place) -> List<Text> {
-  (upstream, downstream) = sensor_names(study, place)
+  (upstream, downstream) = sensor_labels.at_ends(study, place.gap)
   from_wider = place.jams.size - place.own_jams().size
   including = if from_wider > 0 {
     ", including {from_wider.with_commas()} from a wider gap"
@@ -79,25 +81,7 @@ fn details(study: Study, place: Place) -> List<Text> {
   [
     "{place.jams.size.with_noun("jam", "jams")} between {upstream} and {downstream}{including}",
     "Days jammed: {history.jammed_days()} of {history.watched_days()} watched, {history.kind().description}",
-    "Typical jam: from {clock.hours_and_minutes(history.typical.time_of_day)}, for {report.minutes(history.typical.seconds)}",
-    "Worst day: {clock.date(days.dates(study.field.grid)[worst])}, {report.vehicle_hours(delay)}",
+    "Typical jam: from {clock.hours_and_minutes(history.typical.time_of_day)}, for {amounts.minutes(history.typical.seconds)}",
+    "Worst day: {clock.date(days.dates(study.field.grid)[worst])}, {amounts.vehicle_hours(delay)}",
   ]
 }
-
-pub fn unseen(study: Study, jams: [Episode]) -> Text? {
-  if jams.is_empty() { return none }
-  "{naming.cause_not_seen}: {cost(study, places.total_delay(jams))}, in {jams.size.with_noun("jam", "jams")}"
-}
-
-pub fn cost(study: Study, delay: Int) -> Text {
-  share = percent(delay, study.jams.sum(jam => jam.region.delay))
-  "{report.vehicle_hours(delay)}, {share}% of the delay"
-}
-
-// A jam may have no delay, if it's barely slow and nearly empty.
-fn percent(part: Int, whole: Int) -> Int {
-  if whole == 0 { 0 } else { (200 * part + whole) / (2 * whole) }
-}
-
-expect [percent(1, 200), percent(1, 201), percent(5, 200), percent(7, 7)] == [1, 0, 3, 100]
-expect percent(0, 0) == 0

@@ -1,3 +1,4 @@
+import ./road
 import ./testing/plain_blockages
 import ./testing/random_closures
 
@@ -24,7 +25,7 @@ test "the report lists just the blockages that a plain search finds" (seed: u64)
   if blockages.is_empty() {
     expect not written.contains(heading)
   } else {
-    expect written.contains("\n{total(found)}\n\n{heading}\n{expected}\n")
+    expect written.contains("\n{summary.total(found)}\n\n{heading}\n{expected}\n")
   }
 }
 

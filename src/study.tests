@@ -1,10 +1,11 @@
 import random
 import ./naming
-import ./report
 import ./road { Direction }
 import ./sample
 import ./testing/default_thresholds { usual }
 import ./testing/random_roads
+import ./wording/jam_details
+import ./wording/sensor_labels
 
 fn sample_study(readings: Str, names: Str, direction: Direction) -> Study {
   analyze(sensors.parse(readings, direction), interchanges.parse(names, direction), Settings {
@@ -79,7 +80,7 @@ test "a part of the map says so wherever the whole one shows more" (
     all_of_it = whole.jams.first_where(
       each => each.region.has(jam.region.cells[0].moved(2 * skipped, 0))
     ) else panic("a part of the map has no new jams")
-    words = report.details(cropped, jam).join("\n")
+    words = jam_details.describe(cropped, jam).join("\n")
     if all_of_it.tail.farthest.row < jam.tail.farthest.row {
       expect words.contains("may have gone farther")
     }
@@ -111,6 +112,6 @@ test "an error code in a count is reported, and gives the map of a lost row" (
   settings = Settings { thresholds: usual, reach: 600 }
   (found, expected) = (analyze(coded, [], settings), analyze(lost, [], settings))
   expect found.field == expected.field
-  expect report.rejections(found.sensors[victim])
+  expect sensor_labels.rejections(found.sensors[victim])
     .any(line => line.ends_with("1 impossible reading"))
 }

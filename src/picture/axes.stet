@@ -4,10 +4,10 @@ import unicode
 import ../clock { day, minute }
 import ../grid { Grid }
 import ../interchanges { Interchange }
-import ../report
 import ../road
 import ../screening { Screened }
 import ../study { Study }
+import ../wording/sensor_labels
 import ./plot { Plot, bottom, left, right, top }
 
 const max_ticks = 15
@@ -99,7 +99,7 @@ fn spread(wanted: [F64], spacing: F64) -> List<F64> {
 }
 
 fn sensor_mark(map: Plot, sensor: Screened) -> Html {
-  rejections = report.rejections(sensor)
+  rejections = sensor_labels.rejections(sensor)
   class = if rejections.is_empty() { "sensor" } else { "rejected" }
   hint = if rejections.is_empty() { sensor.name } else { rejections.join("\n") }
   "<circle class='{class}' cx='{right + 6.0}' cy='{map.y_at(sensor.position)}' r='3'><title>{hint}</title></circle>\n"

@@ -2,13 +2,15 @@
 import markup
 import time
 import unicode
-import ../bottlenecks
 import ../clock
 import ../days { Day, History }
 import ../naming
 import ../places { Place, Ranking }
 import ../report
 import ../study { Study }
+import ../wording/amounts
+import ../wording/sensor_labels
+import ../wording/summary
 import ./overlay
 import ./page
 
@@ -98,10 +100,10 @@ fn heading(study: Study, title: Str) -> Html {
   )
   """
     <text class='title' y='54'>{title}</text>
-    <text class='faint' y='76'>{report.extent(study)}. {report.coverage(study)}.</text>
+    <text class='faint' y='76'>{summary.extent(study)}. {summary.coverage(study)}.</text>
     <text class='warning' y='96'>{warnings.join(" ")}</text>
     <text class='heading' y='{top - 36.0}'>Worst bottlenecks, by delay</text>
-    <text class='faint' y='{top - 16.0}'>{report.total(study)}.</text>
+    <text class='faint' y='{top - 16.0}'>{summary.total(study)}.</text>
     """
 }
 
@@ -159,13 +161,13 @@ fn day_labels(layout: Layout) -> List<Html> {
 }
 
 fn labels(study: Study, rank: Int, place: Place, history: History) -> Html {
-  (upstream, downstream) = bottlenecks.sensor_names(study, place)
+  (upstream, downstream) = sensor_labels.at_ends(study, place.gap)
   name = naming.place_name(study, place)
   (start, end) = (margin + 34.0, left - 16.0)
   """
     {overlay.badge(rank, margin + 12.0, day_height / 2.0)}
     <text class='name' x='{start}' y='19'><title>{name}</title>{unicode.truncate(name, 24)}</text>
-    <text class='name' x='{end}' y='19' text-anchor='end'>{report.vehicle_hours(place.delay())}</text>
+    <text class='name' x='{end}' y='19' text-anchor='end'>{amounts.vehicle_hours(place.delay())}</text>
     <text class='faint' x='{start}' y='38'><title>{upstream} to {downstream}</title>{unicode.truncate(upstream, 17)} to {unicode.truncate(downstream, 17)}</text>
     <text x='{end}' y='38' text-anchor='end'>{history.kind().description}</text>
     """
@@ -175,7 +177,7 @@ fn day_boxes(layout: Layout, history: History) -> List<Html> {
   var boxes = List<Html>()
   for column, day in history.days {
     (fill, hint): (Text, Text) = match day {
-      :jammed(delay) => (shades[shade_of(delay, layout.most)], report.vehicle_hours(delay))
+      :jammed(delay) => (shades[shade_of(delay, layout.most)], amounts.vehicle_hours(delay))
       :clear => (clear_fill, "clear")
       :unwatched => (unwatched_fill, "not watched")
     }
@@ -195,11 +197,11 @@ fn rest(study: Study, ranking: Ranking) -> List<Html> {
   var lines = List<Text>()
   if ranking.places.size > listed_places {
     others = ranking.places[listed_places..]
-    cost = bottlenecks.cost(study, others.sum(place => place.delay()))
+    cost = amounts.delay_and_share(study, others.sum(place => place.delay()))
     lines.push("{others.size.with_noun("place", "places")} not shown: {cost}")
   }
 
-  if bottlenecks.unseen(study, ranking.unseen) is some(line) { lines.push(line) }
+  if summary.unseen_causes(study, ranking.unseen) is some(line) { lines.push(line) }
   List.filled_by(lines.size, index => "<text y='{20 * index}'>{lines[index]}</text>\n")
 }
 
@@ -220,7 +222,7 @@ fn legend(most: Int) -> List<Html> {
   parts.push("""
     <text x='264' y='15'>Jammed, by the day's delay</text>
     <text y='36'>0</text>
-    <text x='256' y='36' text-anchor='end'>{report.vehicle_hours(most)}</text>
+    <text x='256' y='36' text-anchor='end'>{amounts.vehicle_hours(most)}</text>
     """)
   for index, (fill, meaning, height) in keys {
     x = 462 + 282 * index

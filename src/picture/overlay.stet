@@ -3,8 +3,8 @@ import markup
 import ../grid { Cell }
 import ../journeys { Journey, Point, cell_mm, cell_ms }
 import ../regions { Region }
-import ../report
 import ../study { Jam, Study }
+import ../wording/amounts
 import ./axes
 import ./plot { Plot }
 
@@ -109,7 +109,7 @@ fn sample_journeys(study: Study) -> List<Html> {
     if journey.end().cell().row == map.grid.rows and x - last_label_x >= label_width {
       about = if guessed_steps(study, journey).has(true) { "≈" } else { "" }
       parts.push(
-        "<text class='arrival' x='{x}' y='{y}' dy='-5'>{about}{report.minutes(journey.seconds())}</text>\n"
+        "<text class='arrival' x='{x}' y='{y}' dy='-5'>{about}{amounts.minutes(journey.seconds())}</text>\n"
       )
       last_label_x = x
     }

@@ -4,6 +4,9 @@ import unicode
 import ../naming
 import ../report
 import ../study { Jam, Study }
+import ../wording/amounts
+import ../wording/jam_details
+import ../wording/summary
 import ./axes
 import ./heat
 import ./overlay
@@ -26,7 +29,7 @@ pub fn svg(study: Study, title: Str) -> Text {
     {style}
     <rect width='{width}' height='{height}' fill='#fff'/>
     <text class='title' x='{plot.left}' y='54'>{title}</text>
-    <text class='faint' x='{plot.left}' y='76'>{report.extent(study)}. {report.coverage(study)}. Traffic drives up the page.</text>
+    <text class='faint' x='{plot.left}' y='76'>{summary.extent(study)}. {summary.coverage(study)}. Traffic drives up the page.</text>
     {heat.draw(study.field, study.settings.thresholds)}
     {axes.draw(study)}
     {overlay.draw(study, listed_jams)}
@@ -46,7 +49,7 @@ fn ranking(study: Study) -> Html {
   """
     {warnings(study)}
     <text class='heading' y='54'>Worst jams, by delay</text>
-    <text class='faint' y='76'>{report.total(study)}{rest}.</text>
+    <text class='faint' y='76'>{summary.total(study)}{rest}.</text>
     {cards}
     """
 }
@@ -66,7 +69,7 @@ fn warnings(study: Study) -> List<Html> {
 
 fn card(study: Study, index: Int, jam: Jam) -> Html {
   var lines = List<Html>()
-  for number, line in report.details(study, jam) {
+  for number, line in jam_details.describe(study, jam) {
     lines.push("<text y='{48 + 17 * number}'>{unicode.truncate(line, 66)}</text>\n")
   }
 
@@ -76,7 +79,7 @@ fn card(study: Study, index: Int, jam: Jam) -> Html {
     <g transform='translate(0 {plot.top + card_height * F64(index)})'>
     {overlay.badge(index + 1, -20.0, 11.0)}
     <text class='name' y='16'>{unicode.truncate(naming.jam_name(study, jam), 28)}</text>
-    <text class='name' x='{card_width}' y='16' text-anchor='end'>{report.vehicle_hours(jam.region.delay)}</text>
+    <text class='name' x='{card_width}' y='16' text-anchor='end'>{amounts.vehicle_hours(jam.region.delay)}</text>
     <rect y='24' width='{card_width}' height='6' fill='#eceef0'/>
     <rect y='24' width='{(share * card_width).round_to(1)}' height='6' fill='#b32430'/>
     {lines}

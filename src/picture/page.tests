@@ -231,7 +231,7 @@ test "the report and the picture warn of any sensor in use whose readings are lo
   }))
 
   warning = "Readings over 10 minutes long can hide delay and show false bottlenecks"
-  expect report.text(found, "").contains("\n{warning}\n{report.total(found)}\n") == is_long
+  expect report.text(found, "").contains("\n{warning}\n{summary.total(found)}\n") == is_long
   expect svg(found, "").contains(">{warning}</text>") == is_long
 }
 
