@@ -1,28 +1,28 @@
 // Puts the ranking of places into words, and into a table for a spreadsheet.
 import csv
+import printf
 import ./clock
 import ./days { Day }
 import ./naming
 import ./places { Episode, Place }
-import ./report
 import ./study { Study }
 import ./wording/amounts
 import ./wording/sensor_labels
 import ./wording/summary
+import ./wording/text_page
+import ./wording/warnings
 
 pub fn text(study: Study, title: Str) -> Text {
   ranking = places.in_study(study)
   var lines = List<Text>()
   for index, place in ranking.places {
-    lines += [
-      "",
-      "{index + 1}. {naming.place_name(study, place)}: {amounts.delay_and_share(study, place.delay())}",
-    ]
+    cost = amounts.delay_and_share(study, place.delay())
+    lines += ["", "{index + 1}. {naming.place_name(study, place)}: {cost}"]
     for line in details(study, place) { lines.push("   {line}") }
   }
 
   if summary.unseen_causes(study, ranking.unseen) is some(line) { lines += ["", line] }
-  report.around(lines, study, title)
+  text_page.with_ranking(study, title, lines)
 }
 
 pub fn spreadsheet(study: Study) -> Text {
@@ -53,6 +53,13 @@ pub fn spreadsheet(study: Study) -> Text {
   }
 
   "\u{feff}{sheet.take_text()}"  // Without this mark, Excel garbles Chinese names.
+}
+
+// The spreadsheet has no room for these.
+pub fn spreadsheet_warnings(study: Study) -> List<Text> {
+  warnings.in_study(study)
+    .flat_map(warning => warning.lines(study))
+    .map(line => printf.replace_control_chars(line))
 }
 
 fn totals(jams: [Episode]) -> List<Text> {

@@ -162,7 +162,7 @@ fn write_bottlenecks(found: Study, options: Options, format: Format) {
     :text => write(out, bottlenecks.text(found, options.title))
     :csv => {
       write(out, bottlenecks.spreadsheet(found))
-      for line in report.warnings(found) { io.print_error(line) }
+      for line in bottlenecks.spreadsheet_warnings(found) { io.print_error(line) }
     }
     :svg => write(out, calendar.svg(found, options.title))
   }

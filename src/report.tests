@@ -1,6 +1,8 @@
+import ./clock
 import ./road
 import ./testing/plain_blockages
 import ./testing/random_closures
+import ./wording/summary
 
 test "the report lists just the blockages that a plain search finds" (seed: u64) {
   readings = random_closures.draw(seed)

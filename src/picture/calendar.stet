@@ -6,11 +6,11 @@ import ../clock
 import ../days { Day, History }
 import ../naming
 import ../places { Place, Ranking }
-import ../report
 import ../study { Study }
 import ../wording/amounts
 import ../wording/sensor_labels
 import ../wording/summary
+import ../wording/warnings
 import ./overlay
 import ./page
 
@@ -95,13 +95,11 @@ pub fn svg(study: Study, title: Str) -> Text {
 }
 
 fn heading(study: Study, title: Str) -> Html {
-  warnings = [report.interval_warning(study), report.blockage_warning(study)].filter_map(
-    warning => warning.map(words => "{words}.")
-  )
+  sentences = warnings.in_study(study).map(warning => "{warning.brief(study)}.")
   """
     <text class='title' y='54'>{title}</text>
     <text class='faint' y='76'>{summary.extent(study)}. {summary.coverage(study)}.</text>
-    <text class='warning' y='96'>{warnings.join(" ")}</text>
+    <text class='warning' y='96'>{sentences.join(" ")}</text>
     <text class='heading' y='{top - 36.0}'>Worst bottlenecks, by delay</text>
     <text class='faint' y='{top - 16.0}'>{summary.total(study)}.</text>
     """

@@ -2,11 +2,11 @@
 import markup
 import unicode
 import ../naming
-import ../report
 import ../study { Jam, Study }
 import ../wording/amounts
 import ../wording/jam_details
 import ../wording/summary
+import ../wording/warnings { Warning }
 import ./axes
 import ./heat
 import ./overlay
@@ -47,24 +47,20 @@ fn ranking(study: Study) -> Html {
   others = study.jams.size - cards.size
   rest = if others > 0 { ", including {others} not listed here" } else { "" }
   """
-    {warnings(study)}
+    {warnings.in_study(study).map(warning => warning_text(study, warning))}
     <text class='heading' y='54'>Worst jams, by delay</text>
     <text class='faint' y='76'>{summary.total(study)}{rest}.</text>
     {cards}
     """
 }
 
-fn warnings(study: Study) -> List<Html> {
-  var lines = List<Html>()
-  if report.interval_warning(study) is some(warning) {
-    lines.push("<text class='warning' x='{card_width}' y='24' text-anchor='end'>{warning}</text>\n")
+fn warning_text(study: Study, warning: Warning) -> Html {
+  words = warning.brief(study)
+  match warning {
+    :long_readings =>
+      "<text class='warning' x='{card_width}' y='24' text-anchor='end'>{words}</text>\n"
+    :blocked_road => "<text class='warning' y='94'>{words}</text>\n"
   }
-
-  if report.blockage_warning(study) is some(warning) {
-    lines.push("<text class='warning' y='94'>{warning}</text>\n")
-  }
-
-  lines
 }
 
 fn card(study: Study, index: Int, jam: Jam) -> Html {

@@ -1,4 +1,5 @@
 import ../grid { Cell }
+import ../report
 import ../sample
 import ../screening
 import ../sensors { Reading, Sensor, Speed }
