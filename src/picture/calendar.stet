@@ -11,8 +11,7 @@ import ../wording/amounts
 import ../wording/sensor_labels
 import ../wording/summary
 import ../wording/warnings
-import ./overlay
-import ./page
+import ./theme
 
 const listed_places = 10
 
@@ -28,12 +27,10 @@ const usual_width = 1281.0
 const max_day_width = 80.0
 const min_day_width = usual_width / 366.0
 
-// Even the lightest is far darker than a clear day, for a color-blind reader or a gray printer.
-const shades: List<Text> = [
-  "#f79c4f", "#f17f3e", "#e55f33", "#d03f2f", "#b32430", "#8c1330", "#620b2b", "#38061f",
-]
-
-const clear_fill = "#ddf1e6"
+// The map's shades for a jam, from the lightest. Even that is far darker than a clear day, which
+// has the shade of free traffic.
+const shades = theme.slow_shades.reversed().map(shade => "{shade}")
+const clear_fill = "{theme.fast_shades[theme.fast_shades.size - 1]}"
 const unwatched_fill = "url(#unwatched)"
 const weekend_fill = "#b9c9e6"
 
@@ -77,7 +74,7 @@ pub fn svg(study: Study, title: Str) -> Text {
   picture: Html = """
     <svg xmlns='http://www.w3.org/2000/svg' viewBox='0 0 {width} {height}'>
     <title>{title}</title>
-    {page.style}
+    {theme.style}
     <pattern id='unwatched' width='7' height='7' patternUnits='userSpaceOnUse' patternTransform='rotate(60)'>
       <rect width='7' height='7' fill='#fff'/><rect width='2.4' height='7' fill='#7c838b'/>
     </pattern>
@@ -163,7 +160,7 @@ fn labels(study: Study, rank: Int, place: Place, history: History) -> Html {
   name = naming.place_name(study, place)
   (start, end) = (margin + 34.0, left - 16.0)
   """
-    {overlay.badge(rank, margin + 12.0, day_height / 2.0)}
+    {theme.badge(rank, margin + 12.0, day_height / 2.0)}
     <text class='name' x='{start}' y='19'><title>{name}</title>{unicode.truncate(name, 24)}</text>
     <text class='name' x='{end}' y='19' text-anchor='end'>{amounts.vehicle_hours(place.delay())}</text>
     <text class='faint' x='{start}' y='38'><title>{upstream} to {downstream}</title>{unicode.truncate(upstream, 17)} to {unicode.truncate(downstream, 17)}</text>

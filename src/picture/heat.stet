@@ -1,18 +1,13 @@
 // Paints the speed field, and hatches what's unknown.
-import colors { Color }
 import markup
 import ../field { Field }
 import ../regions { Thresholds }
 import ../sensors { Speed, kmh }
 import ./plot { Plot }
+import ./theme
 
 // Half of the shades are for slow traffic, so the step from orange to yellow is a jam's edge.
-// They only get lighter, which keeps their order for a color-blind reader or a gray printer.
-const shades: List<Color> = [
-  "#38061f", "#620b2b", "#8c1330", "#b32430", "#d03f2f", "#e55f33", "#f17f3e", "#f79c4f",
-  "#fbc472", "#fbd386", "#f9dd9b", "#f5e5b0", "#eee9c2", "#e7edd1", "#e1efdc", "#ddf1e6",
-].map(code => colors.parse(code) else panic("that's a color"))
-
+const shades = theme.slow_shades + theme.fast_shades
 const half = shades.size / 2
 
 // That's a day, at about three to a pixel. More detail would only make the file slow to open.

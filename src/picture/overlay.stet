@@ -7,6 +7,7 @@ import ../study { Jam, Study }
 import ../wording/amounts
 import ./axes
 import ./plot { Plot }
+import ./theme
 
 const label_width = 52.0
 
@@ -19,7 +20,7 @@ pub fn draw(study: Study, listed: Size) -> Html {
   var badges = List<Html>()
   for index, jam in reverse worst {
     (x, y) = badge_place(map, jam)
-    badges.push(badge(index + 1, x, y))
+    badges.push(theme.badge(index + 1, x, y))
   }
 
   """
@@ -61,10 +62,6 @@ fn badge_place(map: Plot, jam: Jam) -> (F64, F64) {
 
   tails = jam.region.tails()
   middle(map, tails[tails.size / 2])
-}
-
-pub fn badge(rank: Int, x: F64, y: F64) -> Html {
-  "<g class='badge' transform='translate({x} {y})'><circle r='12'/><text y='5'>{rank}</text></g>\n"
 }
 
 // A triangle that points down at the place.

@@ -11,10 +11,10 @@ import ./axes
 import ./heat
 import ./overlay
 import ./plot
+import ./theme
 
 const width = 1780
 const height = 960
-pub const style: Html = embed "style.html"
 
 // The ranking is a column of cards beside the map.
 const listed_jams = 5
@@ -26,7 +26,7 @@ pub fn svg(study: Study, title: Str) -> Text {
   page: Html = """
     <svg xmlns='http://www.w3.org/2000/svg' viewBox='0 0 {width} {height}'>
     <title>{title}</title>
-    {style}
+    {theme.style}
     <rect width='{width}' height='{height}' fill='#fff'/>
     <text class='title' x='{plot.left}' y='54'>{title}</text>
     <text class='faint' x='{plot.left}' y='76'>{summary.extent(study)}. {summary.coverage(study)}. Traffic drives up the page.</text>
@@ -73,7 +73,7 @@ fn card(study: Study, index: Int, jam: Jam) -> Html {
   share = if most > 0 { F64(jam.region.delay) / F64(most) } else { 0.0 }
   """
     <g transform='translate(0 {plot.top + card_height * F64(index)})'>
-    {overlay.badge(index + 1, -20.0, 11.0)}
+    {theme.badge(index + 1, -20.0, 11.0)}
     <text class='name' y='16'>{unicode.truncate(naming.jam_name(study, jam), 28)}</text>
     <text class='name' x='{card_width}' y='16' text-anchor='end'>{amounts.vehicle_hours(jam.region.delay)}</text>
     <rect y='24' width='{card_width}' height='6' fill='#eceef0'/>
