@@ -43,7 +43,7 @@ expect_exit 0 "$PROGRAM" report demo/readings.csv --interchanges demo/interchang
 expect_text out 'S22 at K19+300: frozen 2027-01-08 06:00 to 08:00'
 expect_text out 'S05 at K3+400 to S06 at K4+100: 2027-01-08 10:00 to 11:00'
 
-# This is the extract in README.md.
+# This is README.md's extract of the report.
 cat > expected <<'END'
 1. 望海桥 Wanghai: 2,168 vehicle-hours
    2027-01-08 07:32 to 09:43, up to 11.8 km long
@@ -76,3 +76,13 @@ Road blocked or sensors down, so delay may be missing
 Rejected readings
 END
 sed 1,4d out | grep '^[^ ]' | diff expected -
+
+# This is README.md's extract of the places.
+cat > expected <<'END'
+1. 望海桥 Wanghai: 2,168 vehicle-hours, 83% of the delay
+   1 jam between S20 and S21
+   Days jammed: 1 of 1 watched, too few to tell
+   Typical jam: from 07:32, for 132 min
+   Worst day: 2027-01-08, 2,168 vehicle-hours
+END
+sed -n 9,13p out | diff expected -
