@@ -1,5 +1,7 @@
 # Notes
 
+README.md explains the words that are used here.
+
 ## Rules that must always hold
 1. Each slow cell belongs to at most one jam, so no delay is counted twice.
 2. An area that's too far from a working sensor is hatched, and no other area is.
@@ -18,81 +20,81 @@
 13. Hatching never adds to a tail's travel, and never supplies the 5 minutes that make a bottleneck.
 
 ## Other rules
-- A cell is 100 m by 30 s. A map of over 100 million cells is refused, since that's usually a
-  mistyped date. Posts go up to 10,000 km, and a ring road is cut open where its posts start again.
+
+### Files
+- Posts go up to 10,000 km, and a ring road is cut open where its posts start again.
 - A time with an offset, such as `Z`, is converted to China's time.
 - A repeated row counts once. Two different readings for one sensor and time, a sensor at two
   posts, and two sensors at one post are refused.
 - A row with no count, a count outside 0 to 30,000, or vehicles at a speed outside 0 to 250 km/h is
   left out and reported, as often as it appears.
-- A sensor's interval is the commonest gap between its readings, or the shortest of those that tie.
-  If it has only one reading, or that gap is over an hour, it's reported and not used.
-- A sensor is stuck if it counts nothing, gives no speed, or repeats both its speed and its count,
-  for 15 minutes and 4 readings, or repeats either one for 30 minutes and 12 readings. The time runs
-  from the start of the first to the end of the last, including any lost rows. A reading with no
-  speed doesn't end a run in which the speed repeats, or count as one of its readings. Lost rows
-  don't end a run, however many there are. The sensor is rejected only while it's faulty.
-- A sensor has changed its interval if 10 or more gaps in a row are equal, and differ from its
-  interval by over a tenth of it. That fault is timed as a stuck run is, from the first gap's start
-  until one interval after the last gap's end.
-- Every reading that begins during a fault is rejected. A changed interval that's wholly inside a
-  stuck run is reported as that run alone.
-- After every other rejection, a reading that counts over 500 vehicles per minute of its sensor's
-  interval is left out, and reported among its impossible readings. A repeat of it counts once.
-  If that leaves nothing to map, the file is refused for that reason. Like a lost row, such a count
-  doesn't end a stop. It does end a stuck run, since those are found first.
-- A sensor is stopped during a run of zero counts, rejected or not, that lasts 3 minutes or more,
-  timed as a stuck run is, if its kept readings that began in the 15 minutes before counted 150
-  vehicles or more. Stops that overlap within the map's period, at neighbors among the sensors in
-  use, belong to one blockage.
-- A blockage is timed from the first to the last moment on the map when two of its neighbors were
-  both stopped. Blockages are listed by start, then by first sensor and then by last.
-- A sensor is working from a minute before a kept reading that has a speed until a minute after it.
-- Slow cells are connected if they share a side, so hatching cuts a jam in two. A region that lasts
-  under 5 minutes isn't a jam, and its delay isn't counted.
-- For delay, a speed below 1 km/h counts as 1 km/h.
-- A jam's cause is the gap between neighboring working sensors where its head stood longest,
-  including time when an outage widened that gap. If it was mostly widened, the wider gap is given.
-  If the head never stood for 5 minutes, the jam is a wave, traced to where it began.
-- A bottleneck also needs a head that stood at that place for 5 minutes while none of its gap was
-  hatched, or else the cause is not seen. That's the gap as it was at each moment, widened or not.
-  If no sensor was working on one side, it runs to the map's edge, which isn't hatching.
-- A jam's length is the most road that it filled at once, without any free road between its parts.
-- A tail's speeds are means, to and from its farthest point. Distance that it gained by a jump from
-  one branch of the jam to another isn't counted, unless it drew back over road that had all cleared
-  in the last 5 minutes.
-- A 30-second step of a tail is unseen if any road that it covers, ends included, or the 100 m
-  upstream of that, is hatched at the step's start or end, even if it covers no distance. The map's
-  edge isn't hatching. An unseen step adds neither distance nor time to a tail's travel. If a leg's
-  unseen steps add up to a move the other way, that comes off its distance, as it does for jumps.
-- "Tail ran upstream" or "Tail drew back" is left out if its seen steps take under 5 minutes, or its
-  speed is over `--free`, both judged before rounding.
-- A tail that touches hatching or the map's edge "may have gone farther", and a worst crossing that
-  runs into either is given as "at least". Delay is only counted where it was seen.
-- A sample journey sets off at each labeled time. A car crosses hatching at the free speed, where
-  its line is dotted, and a sample journey's time is then marked "≈". The same dots and mark go with
-  any cell that has road between two stopped neighbors, though the car keeps that cell's speed.
-- A map of more than a day shades groups of columns by their mean speed. Its hatching and its jams
-  stay exact.
-- Interchanges off the map aren't drawn. It runs up to 100 m beyond the first and last sensors.
-- For `--near`, an interchange is on hatched road if its own cell is hatched at the moment where the
-  jam's cause is marked. Hatching at other times, or between it and the jam, doesn't rule it out.
-- For `--near`, the first and last sensors are those of the file, working or not, and an interchange
-  at the post of either counts. Of two interchanges at one post, the one that's listed first wins.
-- Places can overlap, if neither gap encloses the other. Ties between places, for a rank or for a
-  wider gap's jams, go to the one whose first sensor traffic passes first.
-- Of two jams with the same delay, the worse is the one that `report` lists first, which is the
-  earlier. A place's days and typical jam take in its jams from wider gaps, but its name doesn't.
-- Delays are added before they're rounded. Shares are rounded to the nearest, halves up, so they
-  needn't add up to 100%. If no jam has any delay, every share is 0%.
-- Only a date that the map covers some of can be watched. Whether a place's sensors are working is
-  judged at the middle of each 30 s, as hatching is. Its road is blocked where the picture marks it,
-  so a blockage that only reaches one of its sensors doesn't count.
-- The CSV's lines end in LF. A name that a spreadsheet would run as a formula gets a `'` before it.
-  The warnings are worded as in the report, and go to standard error even with `-o`.
-- The calendar's shades divide the range from nothing to the worst day that it shows into equal
-  steps. Its weekends are Saturday and Sunday, whatever the holidays. Beyond a year it gets wider.
-- In every command, time grows in step with the file, and faults no more than about double it.
 - `-o` refuses to overwrite an input.
 - If only one of `sample`'s files is there, with the right contents, it writes the other. A folder,
   a pipe or a broken link with either name counts as other contents.
+
+### Faults and blockages
+- If several times between a sensor's readings are equally common, the shortest is its interval. A
+  sensor with only one reading, or an interval of over an hour, is reported and isn't in use.
+- A run of readings lasts from the start of the first until one interval after the start of the
+  last. Lost rows don't end it, however many there are, and their time counts.
+- A sensor is stuck during a run in which it counts nothing, gives no speed, or repeats both its
+  speed and its count, for 15 minutes and 4 readings, or repeats either one for 30 minutes and 12
+  readings. A reading with no speed doesn't end a run in which the speed repeats, or count as one of
+  its readings.
+- A sensor has changed its interval during a run in which 10 or more times between readings in a row
+  are equal, and differ from its interval by over a tenth of it.
+- Those two are a sensor's faults. Every reading that begins during one is rejected, and the sensor
+  is used at other times. A changed interval that's wholly inside a stuck run is reported as that
+  run alone.
+- Error codes are looked for after the faults, so one can end a stuck run. The limit is per minute
+  of the sensor's interval, and a repeated row counts once. If error codes leave nothing to map, the
+  file is refused for that reason.
+- A sensor is stopped during a run of zero counts, rejected or not, that lasts 3 minutes or more, if
+  its kept readings that began in the 15 minutes before counted 150 vehicles or more. An error code
+  that was left out doesn't end a stop.
+- Stops that overlap within the map's period, at neighbors among the sensors in use, belong to one
+  blockage. It's timed from the first to the last moment on the map when two of its neighbors were
+  both stopped. Blockages are listed by start, then by first sensor and then by last.
+
+### Jams
+- Slow cells are connected if they share a side. A slow region that's too brief to be a jam adds no
+  delay. For delay, a speed below 1 km/h counts as 1 km/h.
+- A jam's cause is the gap where its head stood longest, including time when an outage widened that
+  gap. If it was mostly widened, the wider gap is given. If the head never stood for 5 minutes, the
+  jam is a wave. Otherwise it's a bottleneck if the head stood there for 5 minutes while none of its
+  gap was hatched, and else the cause is not seen. That's the gap as it was at each moment. If no
+  sensor was working on one side, it runs to the map's edge, which isn't hatching.
+- A jam's length is the most road that it filled at once, without any free road between its parts.
+- A tail's travel has two legs, to and from its farthest point, and each has a mean speed. Whether a
+  leg is given is judged before rounding. Two kinds of 30-second step add no distance to a leg, and
+  if the steps of either kind add up to a move the other way, that comes off its distance:
+  - A jump goes from one branch of the jam to another. Drawing back over road that had all cleared
+    in the last 5 minutes isn't a jump.
+  - An unseen step adds no time either. A step is unseen if any road that it covers, ends included,
+    or the 100 m upstream of that, is hatched at the step's start or end, even if it covers no
+    distance. The map's edge isn't hatching.
+- A tail that touches hatching or the map's edge "may have gone farther", and a worst crossing that
+  runs into either is given as "at least".
+- Of two jams with the same delay, the earlier is listed first, and counts as the worse.
+
+### The map
+- The map runs up to 100 m beyond the first and last sensors. Interchanges off it aren't drawn.
+- A sample journey sets off at each labeled time. A car crosses hatching at the free speed, and any
+  cell that has blocked road in it at that cell's speed. Hatching gets the same dotted line and "≈"
+  as a blockage does.
+- A map of more than a day shades groups of columns by their mean speed, but draws its hatching and
+  its jams exactly.
+
+### Places
+- Places can overlap, if neither gap encloses the other. Ties between places, for a rank or for a
+  wider gap's jams, go to the one whose first sensor traffic passes first.
+- A place's days and typical jam take in its jams from wider gaps.
+- Delays are added before they're rounded. Shares are rounded to the nearest, halves up, so they
+  needn't add up to 100%. If no jam has any delay, every share is 0%.
+- Only a date that the map covers some of can be watched. Whether a place's sensors are working is
+  judged at the middle of each 30 s, as hatching is. Its road is blocked where the map marks it, so
+  a blockage that only reaches one of its sensors doesn't count.
+- The spreadsheet's lines end in LF. A name that a spreadsheet would run as a formula gets a `'`
+  before it. Its warnings have the report's words, and `-o` doesn't save them.
+- The calendar's shades divide the range from nothing to the worst day that it shows into equal
+  steps. Its weekends are Saturday and Sunday, whatever the holidays. Beyond a year it gets wider.
